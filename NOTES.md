@@ -1,0 +1,16 @@
+# Notes
+
+## Open questions about the spec
+- **What happens to the parts in a channel when it shorts?** The spec only keeps new parts out. Here they stay on the record as occupied until they're unloaded, since they're still in the board, and forgetting them would let a later lot be placed on top of them. Reporting the short returns their sockets, so that the lab can decide whether their burn-in counts.
+- **What happens to a part whose socket fails?** No socket may be both occupied and failed, and a tester's report can't be refused. So the part leaves the record, and the call says that there was one to pull.
+- **Is a shorted socket also a failed one?** Here it isn't, so clearing the short restores it too. A socket that should stay out afterward has to be reported as failed, or masked.
+- **How are sockets numbered and wired?** Here sockets are 0 to 127 and channels 0 to 15, and channel c drives sockets 8c to 8c + 7.
+
+## Rules that must always hold
+1. A part is never placed in a socket that's masked, failed or already occupied, or anywhere in a channel that holds a shorted socket.
+2. No socket is both occupied and failed or masked.
+3. Asking to place n parts on a board with at least n usable sockets places exactly n.
+4. Asking for more than are usable places none, and reports how many are free.
+5. A short takes down its whole channel and no other, and the record says which socket caused it.
+6. Clearing a channel's short restores only the sockets that nothing else disables.
+7. A part stays on the record until it's unloaded or its own socket fails.
