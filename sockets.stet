@@ -1,0 +1,138 @@
+// Sets of a board's sockets, kept as 128-bit masks. Only this module works with the bits, and its
+// claims say what each operation means socket by socket.
+
+import u128 { U128 }
+
+pub const socket_count = 128
+
+pub type Socket = distinct Int where 0 <= it < socket_count
+
+// Bit n is set if socket n is in the set.
+pub type SocketSet { bits: U128 }
+
+pub SocketSet is Equal
+
+SocketSet is Shown {
+  fn text(self) -> Text { "{@list()}" }
+}
+
+pub fn SocketSet.empty() -> SocketSet {
+  claim every socket: Socket { not result.has(socket) }
+
+  SocketSet { bits: u128.zero }
+}
+
+pub fn SocketSet.only(socket: Socket) -> SocketSet {
+  claim every other: Socket { result.has(other) == (other == socket) }
+
+  SocketSet { bits: U128 { low: 1 }.shl(Int(socket)) }
+}
+
+pub fn SocketSet.of(sockets: [Socket]) -> SocketSet {
+  claim every socket: Socket { result.has(socket) == sockets.has(socket) }
+
+  var set = SocketSet.empty()
+  for socket in sockets { set = set.union(SocketSet.only(socket)) }
+  set
+}
+
+pub fn SocketSet.has(self, socket: Socket) -> Bool { @bits.shr(Int(socket)).low & 1 == 1 }
+
+pub fn SocketSet.size(self) -> Size {
+  claim result == @count_below(socket_count)
+
+  proof ones_are_sockets(self, socket_count)
+  @bits.count_ones()
+}
+
+pub fn SocketSet.is_empty(self) -> Bool {
+  claim result == every socket: Socket { not @has(socket) }
+
+  prove if @bits != u128.zero { @has(Socket(@bits.trailing_zeros())) }
+  @bits == u128.zero
+}
+
+pub fn SocketSet.union(self, other: SocketSet) -> SocketSet {
+  claim every socket: Socket { result.has(socket) == (@has(socket) or other.has(socket)) }
+
+  SocketSet { bits: @bits.bit_or(other.bits) }
+}
+
+pub fn SocketSet.intersection(self, other: SocketSet) -> SocketSet {
+  claim every socket: Socket { result.has(socket) == (@has(socket) and other.has(socket)) }
+
+  SocketSet { bits: @bits.bit_and(other.bits) }
+}
+
+pub fn SocketSet.difference(self, other: SocketSet) -> SocketSet {
+  claim every socket: Socket {
+    result.has(socket) == (@has(socket) and not other.has(socket))
+  }
+
+  SocketSet { bits: @bits.bit_and(other.bits.bit_not()) }
+}
+
+pub fn SocketSet.complement(self) -> SocketSet {
+  claim every socket: Socket { result.has(socket) == (not @has(socket)) }
+
+  SocketSet { bits: @bits.bit_not() }
+}
+
+// Returns the sockets in rising order.
+pub fn SocketSet.list(self) -> List<Socket> {
+  claim every socket: Socket { result.has(socket) == @has(socket) }
+  claim result.size == @size()
+
+  var sockets = List<Socket>()
+  for number in 0..socket_count {
+    invariant sockets.size == @count_below(number)
+
+    if @has(Socket(number)) { sockets.push(Socket(number)) }
+  }
+
+  sockets
+}
+
+// Keeps the sockets whose numbers are less than `end`.
+fn SocketSet.below(self, end: Size) -> SocketSet {
+  SocketSet { bits: @bits.bit_and(u128.max_value.shl(end).bit_not()) }
+}
+
+// The rest of this file is for proofs, and is never compiled.
+
+// Counts the set's sockets below `end`, one at a time.
+spec fn SocketSet.count_below(self, end: Int) -> Int {
+  if 0 < end <= socket_count { @count_below(end - 1) + Int(@has(Socket(end - 1))) } else { 0 }
+}
+
+// Counting a mask's bits gives the same answer as counting its sockets.
+proof fn ones_are_sockets(set: SocketSet, end: Int) {
+  require 0 <= end <= socket_count
+  decreases end
+
+  claim set.below(end).bits.count_ones() == set.count_below(end)
+
+  if end > 0 {
+    ones_are_sockets(set, end - 1)
+    one_more_bit(set, end - 1)
+  }
+}
+
+proof fn one_more_bit(set: SocketSet, end: Int) {
+  require 0 <= end < socket_count
+
+  claim set.below(end + 1).bits.count_ones()
+    == set.below(end).bits.count_ones() + Int(set.has(Socket(end)))
+
+  before = set.below(end).bits
+  next = SocketSet.only(Socket(end)).bits
+  prove before.bit_and(next) == u128.zero
+  prove next.count_ones() == 1
+  prove set.below(end + 1).bits == if set.has(Socket(end)) { before.bit_or(next) } else { before }
+  ones_add_up(before.low, next.low)
+  ones_add_up(before.high, next.high)
+}
+
+proof fn ones_add_up(a: u64, b: u64) {
+  claim if a & b == 0 { (a | b).count_ones() == a.count_ones() + b.count_ones() }
+}

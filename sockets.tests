@@ -1,0 +1,20 @@
+expect SocketSet.empty().is_empty()
+expect SocketSet.empty().complement().size() == 128
+expect "{SocketSet.of([127, 0, 64, 63, 0])}" == "[0, 63, 64, 127]"
+expect Socket.of(-1) is none and Socket.of(128) is none
+
+test "each socket has a bit of its own" {
+  socket = Socket(each(0..128))
+  expect SocketSet.only(socket).list() == [socket]
+  expect SocketSet.only(socket).size() == 1
+}
+
+test "the operations agree with those of a Set" (left: List<Socket>, right: List<Socket>) {
+  a = SocketSet.of(left)
+  b = SocketSet.of(right)
+  expect a.size() == Set.of(left).size
+  expect a.is_empty() == left.is_empty()
+  expect a.union(b).list() == Set.of(left).union(Set.of(right)).keys().sorted()
+  expect a.intersection(b).list() == Set.of(left).intersection(Set.of(right)).keys().sorted()
+  expect a.difference(b).list() == Set.of(left).difference(Set.of(right)).keys().sorted()
+}
