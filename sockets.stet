@@ -32,7 +32,7 @@ pub fn SocketSet.of(sockets: [Socket]) -> SocketSet {
   claim every socket: Socket { result.has(socket) == sockets.has(socket) }
 
   var set = SocketSet.empty()
-  for socket in sockets { set = set.union(SocketSet.only(socket)) }
+  for socket in sockets { set = set.including(socket) }
   set
 }
 
@@ -50,6 +50,18 @@ pub fn SocketSet.is_empty(self) -> Bool {
 
   prove if @bits != u128.zero { @has(Socket(@bits.trailing_zeros())) }
   @bits == u128.zero
+}
+
+pub fn SocketSet.including(self, socket: Socket) -> SocketSet {
+  claim every other: Socket { result.has(other) == (@has(other) or other == socket) }
+
+  @union(SocketSet.only(socket))
+}
+
+pub fn SocketSet.excluding(self, socket: Socket) -> SocketSet {
+  claim every other: Socket { result.has(other) == (@has(other) and other != socket) }
+
+  @difference(SocketSet.only(socket))
 }
 
 pub fn SocketSet.union(self, other: SocketSet) -> SocketSet {
