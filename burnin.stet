@@ -30,6 +30,14 @@ SocketOccupied is Shown {
   }
 }
 
+pub data NotEnoughSockets { wanted: Size, free: Size }
+
+NotEnoughSockets is Shown {
+  fn text(self) -> Text {
+    "can't place {@wanted.with_noun("part", "parts")} with {@free.with_noun("socket", "sockets")} free"
+  }
+}
+
 // Returns an empty board, all of whose sockets are usable.
 pub fn Board.new() -> Board {
   claim every socket: Socket { result.is_usable(socket) }
@@ -43,6 +51,60 @@ pub fn Board.usable(self) -> SocketSet {
   claim every socket: Socket { result.has(socket) == @is_usable(socket) }
 
   @occupied.union(@failed).union(@masked).complement()
+}
+
+// Returns the sockets that `place` would fill, which are the usable ones with the lowest numbers.
+pub fn Board.plan(self, count: Size) -> SocketSet fails NotEnoughSockets {
+  spec free_now = @usable().size()
+
+  claim if count <= free_now {
+    succeeds and result.size() == count and result.is_start_of(@usable())
+  } else {
+    fails NotEnoughSockets { wanted, free } and wanted == count and free == free_now
+  }
+
+  usable = @usable()
+  usable.lowest(count) else fail NotEnoughSockets { wanted: count, free: usable.size() }
+}
+
+// Places a whole lot of `count` parts and returns their sockets, or fails and places none.
+pub fn Board.place(edit self, count: Size) -> SocketSet fails NotEnoughSockets {
+  spec free_before = (old self).usable().size()
+
+  claim if count <= free_before {
+    succeeds and result.size() == count and result == (old self).plan(count)
+  } else {
+    fails NotEnoughSockets { wanted, free } and wanted == count and free == free_before
+  }
+
+  claim if fails { self == old self }
+  claim if succeeds {
+    self == Board { ..old self, occupied: (old @occupied).union(result) }
+  }
+
+  // No part goes where it can't be tested, and none lands on another.
+  claim if succeeds {
+    every socket: Socket {
+      if result.has(socket) { (old self).is_usable(socket) }
+    }
+  }
+
+  claim if succeeds { @occupied.size() == (old @occupied).size() + count }
+
+  lot = @plan(count)
+  proof sockets.sizes_add_up(@occupied, lot)
+  @occupied = @occupied.union(lot)
+  lot
+}
+
+// Takes the parts out of these sockets, and returns the sockets that held one.
+pub fn Board.unload(edit self, chosen: SocketSet) -> SocketSet {
+  claim result == (old @occupied).intersection(chosen)
+  claim self == Board { ..old self, occupied: (old @occupied).difference(chosen) }
+
+  emptied = @occupied.intersection(chosen)
+  @occupied = @occupied.difference(chosen)
+  emptied
 }
 
 // Takes an empty socket out of use for maintenance.

@@ -24,3 +24,51 @@ test "a socket that's masked and failed needs both to be lifted" {
 
   expect board == Board.new()
 }
+
+test "a lot fills the lowest usable sockets" {
+  var board = Board.new()
+  board.mask(1)
+  _ = board.report_failure(3)
+  expect board.plan(3).list() == [0, 2, 4]
+  expect board.occupied.is_empty()
+  expect board.place(3).list() == [0, 2, 4]
+  expect board.place(2).list() == [5, 6]
+  expect board.occupied.list() == [0, 2, 4, 5, 6]
+}
+
+test "an empty board takes a lot of any size from 0 to 128" {
+  count = each(0..=128)
+  var board = Board.new()
+  expect board.place(count).size() == count
+  expect board.usable().size() == 128 - count
+}
+
+test "a lot that doesn't fit places nothing, and says how many sockets are free" {
+  var board = Board.new()
+  board.mask(127)
+  _ = board.place(100)
+  before = board
+  count = each(28, 129, 1 << 56)
+  expect board.place(count) fails NotEnoughSockets { wanted: count, free: 27 }
+  expect board == before
+}
+
+expect "{NotEnoughSockets { wanted: 2, free: 1 }}" == "can't place 2 parts with 1 socket free"
+
+test "a socket can't be masked until its part is unloaded" {
+  var board = Board.new()
+  _ = board.place(2)
+  expect board.mask(1) fails SocketOccupied { socket: 1 }
+  expect board.masked.is_empty()
+  expect board.unload(SocketSet.of([1, 2])).list() == [1]
+  board.mask(1)
+  expect board.occupied.list() == [0] and board.masked.list() == [1]
+}
+
+test "a socket that fails gives up its part, once" {
+  var board = Board.new()
+  _ = board.place(3)
+  expect board.report_failure(1)
+  expect not board.report_failure(1)
+  expect board.occupied.list() == [0, 2] and board.failed.list() == [1]
+}

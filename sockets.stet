@@ -105,12 +105,50 @@ pub fn SocketSet.list(self) -> List<Socket> {
   sockets
 }
 
+// Returns the `count` sockets with the lowest numbers, or none if the set has fewer than that.
+pub fn SocketSet.lowest(self, count: Size) -> SocketSet? {
+  claim (result is none) == (@size() < count)
+  claim if result is some(chosen) { chosen.size() == count and chosen.is_start_of(self) }
+
+  if @size() < count { return none }
+
+  // This is a binary search for the first `end` that has enough sockets below it.
+  var low = 0, high = socket_count
+  while low < high {
+    invariant 0 <= low <= high <= socket_count
+    invariant low == 0 or @below(low - 1).size() < count
+    invariant count <= @below(high).size()
+    decreases high - low
+
+    middle = (low + high) / 2
+    if @below(middle).size() < count { low = middle + 1 } else { high = middle }
+  }
+
+  proof if low > 0 { one_more_bit(self, low - 1) }
+  prove if low == 0 { @below(low).size() == 0 }
+  prove if low > 0 { @below(low).size() <= @below(low - 1).size() + 1 }
+  @below(low)
+}
+
 // Keeps the sockets whose numbers are less than `end`.
 fn SocketSet.below(self, end: Size) -> SocketSet {
+  claim every socket: Socket { result.has(socket) == (@has(socket) and Int(socket) < end) }
+
   SocketSet { bits: @bits.bit_and(u128.max_value.shl(end).bit_not()) }
 }
 
 // The rest of this file is for proofs, and is never compiled.
+
+// Whether this set has only sockets of `whole`, and skips none of them on the way to its last.
+pub spec fn SocketSet.is_start_of(self, whole: SocketSet) -> Bool {
+  every socket: Socket {
+    if @has(socket) {
+      whole.has(socket) and every lower: Socket {
+        if lower < socket and whole.has(lower) { @has(lower) }
+      }
+    }
+  }
+}
 
 // Counts the set's sockets below `end`, one at a time.
 spec fn SocketSet.count_below(self, end: Int) -> Int {
@@ -147,4 +185,15 @@ proof fn one_more_bit(set: SocketSet, end: Int) {
 
 proof fn ones_add_up(a: u64, b: u64) {
   claim if a & b == 0 { (a | b).count_ones() == a.count_ones() + b.count_ones() }
+}
+
+pub proof fn sizes_add_up(a: SocketSet, b: SocketSet) {
+  require every socket: Socket { not (a.has(socket) and b.has(socket)) }
+
+  claim a.union(b).size() == a.size() + b.size()
+
+  prove a.intersection(b).is_empty()
+
+  ones_add_up(a.bits.low, b.bits.low)
+  ones_add_up(a.bits.high, b.bits.high)
 }

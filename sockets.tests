@@ -18,3 +18,10 @@ test "the operations agree with those of a Set" (left: List<Socket>, right: List
   expect a.intersection(b).list() == Set.of(left).intersection(Set.of(right)).keys().sorted()
   expect a.difference(b).list() == Set.of(left).difference(Set.of(right)).keys().sorted()
 }
+
+test "lowest takes the start of the list, for every count" (missing: List<Socket>) {
+  for set in [SocketSet.of(missing), SocketSet.of(missing).complement()] {
+    for count in 0..=set.size() { expect set.lowest(count)?.list() == set.list()[..count] }
+    expect set.lowest(set.size() + 1) is none
+  }
+}
