@@ -5,19 +5,31 @@ pub module
 
 must be proved
 
-import ./sockets
+import ./sockets { channel_count }
 
 pub type Socket = sockets.Socket
+pub type Channel = sockets.Channel
 pub type SocketSet = sockets.SocketSet
 
 pub type Board {
   pub readonly occupied: SocketSet,
   pub readonly failed: SocketSet,
   pub readonly masked: SocketSet,
+  pub readonly shorted: SocketSet,
+  // The first socket to short in each channel, which `shorted` can't tell from any later ones.
+  causes: [Socket?; channel_count],
 }
   // No socket is both occupied and failed or masked.
   claim every socket: Socket {
     if @occupied.has(socket) { not @failed.has(socket) and not @masked.has(socket) }
+  }
+
+  // A channel has a cause exactly when it has a short, and the cause is one of its shorted sockets.
+  claim every socket: Socket {
+    if @shorted.has(socket) { @causes[Int(socket.channel())] is not none }
+  }
+  claim every channel, cause in @causes {
+    if cause is some(socket) { @shorted.has(socket) and Int(socket.channel()) == channel }
   }
 
 pub Board is Equal
@@ -43,14 +55,35 @@ pub fn Board.new() -> Board {
   claim every socket: Socket { result.is_usable(socket) }
 
   nothing = SocketSet.empty()
-  Board { occupied: nothing, failed: nothing, masked: nothing }
+  Board {
+    occupied: nothing,
+    failed: nothing,
+    masked: nothing,
+    shorted: nothing,
+    causes: [none; channel_count],
+  }
 }
 
 // Returns the sockets that could take a part now.
 pub fn Board.usable(self) -> SocketSet {
   claim every socket: Socket { result.has(socket) == @is_usable(socket) }
 
-  @occupied.union(@failed).union(@masked).complement()
+  @occupied.union(@failed).union(@masked).union(@down()).complement()
+}
+
+// Returns every socket of the channels that have a short.
+pub fn Board.down(self) -> SocketSet {
+  claim every socket: Socket { result.has(socket) == @shorted.touches(socket.channel()) }
+
+  @shorted.whole_channels()
+}
+
+// Returns the socket whose short took the channel down, or none if the channel is up.
+pub fn Board.cause(self, channel: Channel) -> Socket? {
+  claim (result is not none) == @shorted.touches(channel)
+  claim if result is some(socket) { @shorted.has(socket) and socket.channel() == channel }
+
+  @causes[Int(channel)]
 }
 
 // Returns the sockets that `place` would fill, which are the usable ones with the lowest numbers.
@@ -148,7 +181,62 @@ pub fn Board.clear_failure(edit self, socket: Socket) {
   @failed = @failed.excluding(socket)
 }
 
+// Records a short, which takes down the socket's whole channel. Returns the channel's sockets that
+// hold parts, whose burn-in can no longer be trusted. They stay occupied until they're unloaded.
+pub fn Board.report_short(edit self, socket: Socket) -> SocketSet {
+  spec channel = socket.channel()
+
+  claim result == @occupied.intersection(SocketSet.of_channel(channel))
+  claim @shorted == (old @shorted).including(socket) and @differs_only_in_shorts(old self)
+  claim every other: Channel {
+    @cause(other)
+      == if other == channel {
+        some((old self).cause(other) else socket)
+      } else {
+        (old self).cause(other)
+      }
+  }
+
+  claim every other: Socket {
+    @is_usable(other) == ((old self).is_usable(other) and other.channel() != channel)
+  }
+
+  if @cause(socket.channel()) is none { @causes[Int(socket.channel())] = socket }
+  @shorted = @shorted.including(socket)
+  @occupied.intersection(SocketSet.of_channel(socket.channel()))
+}
+
+// Clears all of a channel's shorts. Its sockets that are masked, failed or occupied stay that way.
+pub fn Board.clear_short(edit self, channel: Channel) {
+  claim @shorted == (old @shorted).difference(SocketSet.of_channel(channel))
+  claim @differs_only_in_shorts(old self)
+  claim every other: Channel {
+    @cause(other) == if other == channel { none } else { (old self).cause(other) }
+  }
+
+  claim every socket: Socket {
+    @is_usable(socket)
+      == if socket.channel() == channel {
+        not (old @occupied).has(socket)
+          and not (old @failed).has(socket)
+          and not (old @masked).has(socket)
+      } else {
+        (old self).is_usable(socket)
+      }
+  }
+
+  @causes[Int(channel)] = none
+  @shorted = @shorted.difference(SocketSet.of_channel(channel))
+}
+
 // The rule for where a part may go, stated for one socket. It's only for claims.
 pub spec fn Board.is_usable(self, socket: Socket) -> Bool {
-  not @occupied.has(socket) and not @failed.has(socket) and not @masked.has(socket)
+  not @occupied.has(socket)
+    and not @failed.has(socket)
+    and not @masked.has(socket)
+    and not @shorted.touches(socket.channel())
+}
+
+spec fn Board.differs_only_in_shorts(self, other: Board) -> Bool {
+  @occupied == other.occupied and @failed == other.failed and @masked == other.masked
 }

@@ -72,3 +72,59 @@ test "a socket that fails gives up its part, once" {
   expect not board.report_failure(1)
   expect board.occupied.list() == [0, 2] and board.failed.list() == [1]
 }
+
+test "any socket's short takes down its eight-socket channel, and is recorded as the cause" {
+  number = each(0..128)
+  var board = Board.new()
+  expect board.report_short(Socket(number)).is_empty()
+  expect board.cause(Channel(number / 8)) == Socket(number)
+  expect board.place(121) fails NotEnoughSockets { wanted: 121, free: 120 }
+  expect board.place(120).list().all(socket => Int(socket) / 8 != number / 8)
+}
+
+test "a masked or failed socket's short still takes its channel down" {
+  var board = Board.new()
+  if each(true, false) { board.mask(9) } else { _ = board.report_failure(9) }
+  _ = board.report_short(9)
+  board.unmask(9)
+  board.clear_failure(9)
+  expect board.down() == SocketSet.of_channel(1) and board.usable().size() == 120
+}
+
+test "the first short stays the cause until the channel is cleared" {
+  var board = Board.new()
+  for socket in [Socket(13), 10, 15, 13] { _ = board.report_short(socket) }
+  expect board.cause(1) == 13 and board.shorted.list() == [10, 13, 15]
+  board.clear_short(1)
+  expect board == Board.new()
+  _ = board.report_short(10)
+  expect board.cause(1) == 10
+}
+
+test "a short names the parts in its channel, and no later lot lands on them" {
+  var board = Board.new()
+  _ = board.place(11)
+  expect board.report_short(9).list() == [8, 9, 10]
+  board.clear_short(1)
+  expect board.place(1).list() == [11]
+}
+
+test "clearing a short restores only the sockets that nothing else disables" {
+  var board = Board.new()
+  board.mask(64)
+  _ = board.report_short(66)
+  _ = board.report_short(72)
+  _ = board.report_failure(71)
+  before = board.usable()
+  board.clear_short(8)
+  expect board.usable().difference(before).list() == [65, 66, 67, 68, 69, 70]
+  expect board.cause(8) is none and board.cause(9) == 72
+}
+
+test "clearing a channel that has no short changes nothing" {
+  var board = Board.new()
+  _ = board.report_short(3)
+  before = board
+  board.clear_short(3)
+  expect board == before
+}

@@ -4,10 +4,20 @@
 import u128 { U128 }
 
 pub const socket_count = 128
+pub const channel_count = 16
+pub const sockets_per_channel = 8
 
+// These are distinct, so that a socket's number can't be passed where its channel's is meant.
 pub type Socket = distinct Int where 0 <= it < socket_count
+pub type Channel = distinct Int where 0 <= it < channel_count
 
-// Bit n is set if socket n is in the set.
+pub fn Socket.channel(self) -> Channel {
+  claim 8 * Int(result) <= Int(self) <= 8 * Int(result) + 7
+
+  Channel(Int(self) / sockets_per_channel)
+}
+
+// Bit n is set if socket n is in the set, so each byte is one channel.
 pub type SocketSet { bits: U128 }
 
 pub SocketSet is Equal
@@ -34,6 +44,12 @@ pub fn SocketSet.of(sockets: [Socket]) -> SocketSet {
   var set = SocketSet.empty()
   for socket in sockets { set = set.including(socket) }
   set
+}
+
+pub fn SocketSet.of_channel(channel: Channel) -> SocketSet {
+  claim every socket: Socket { result.has(socket) == (socket.channel() == channel) }
+
+  SocketSet { bits: U128 { low: 0xff }.shl(Int(channel) * sockets_per_channel) }
 }
 
 pub fn SocketSet.has(self, socket: Socket) -> Bool { @bits.shr(Int(socket)).low & 1 == 1 }
@@ -90,6 +106,26 @@ pub fn SocketSet.complement(self) -> SocketSet {
   SocketSet { bits: @bits.bit_not() }
 }
 
+// Returns all eight sockets of each channel in which this set has any.
+pub fn SocketSet.whole_channels(self) -> SocketSet {
+  claim every socket: Socket { result.has(socket) == @touches(socket.channel()) }
+
+  whole = SocketSet { bits: U128 { high: fill_bytes(@bits.high), low: fill_bytes(@bits.low) } }
+  prove every socket: Socket { whole.has(socket) == @touches(socket.channel()) } by {
+    filled_if_touched(self, socket)
+  }
+
+  whole
+}
+
+// Turns each byte that isn't zero into 0xff.
+fn fill_bytes(word: u64) -> u64 {
+  // Adding 0x7f to a byte's low seven bits carries into its top bit if any of them is set.
+  low_bits: u64 = 0x7f7f_7f7f_7f7f_7f7f
+  top_bits = (((word & low_bits) + low_bits) | word) & ~low_bits
+  (top_bits >> 7) * 0xff
+}
+
 // Returns the sockets in rising order.
 pub fn SocketSet.list(self) -> List<Socket> {
   claim every socket: Socket { result.has(socket) == @has(socket) }
@@ -138,6 +174,11 @@ fn SocketSet.below(self, end: Size) -> SocketSet {
 }
 
 // The rest of this file is for proofs, and is never compiled.
+
+// Whether any of the channel's sockets is in this set.
+pub spec fn SocketSet.touches(self, channel: Channel) -> Bool {
+  any socket: Socket { @has(socket) and socket.channel() == channel }
+}
 
 // Whether this set has only sockets of `whole`, and skips none of them on the way to its last.
 pub spec fn SocketSet.is_start_of(self, whole: SocketSet) -> Bool {
@@ -196,4 +237,16 @@ pub proof fn sizes_add_up(a: SocketSet, b: SocketSet) {
 
   ones_add_up(a.bits.low, b.bits.low)
   ones_add_up(a.bits.high, b.bits.high)
+}
+
+proof fn filled_if_touched(set: SocketSet, socket: Socket) {
+  spec filled = SocketSet {
+    bits: U128 { high: fill_bytes(set.bits.high), low: fill_bytes(set.bits.low) },
+  }
+
+  claim filled.has(socket) == set.touches(socket.channel())
+
+  in_channel = set.intersection(SocketSet.of_channel(socket.channel()))
+  prove filled.has(socket) == (in_channel.bits != u128.zero) by bits
+  prove in_channel.is_empty() == (not set.touches(socket.channel()))
 }

@@ -25,3 +25,14 @@ test "lowest takes the start of the list, for every count" (missing: List<Socket
     expect set.lowest(set.size() + 1) is none
   }
 }
+
+test "any pattern of sockets in a channel fills that channel and no other" {
+  for channel in 0..16 {
+    first = channel * 8
+    whole = List.filled_by(8, offset => Socket(first + offset))
+    for pattern in 1..256 {
+      some_sockets = whole.filter(socket => (pattern >> (Int(socket) - first)) & 1 == 1)
+      expect SocketSet.of(some_sockets).whole_channels().list() == whole
+    }
+  }
+}
