@@ -50,6 +50,26 @@ NotEnoughSockets is Shown {
   }
 }
 
+// One channel's line in the board's log. A socket may be in several counts, as when it's both
+// masked and failed, so they needn't add up to eight.
+pub data ChannelCounts {
+  channel: Channel,
+  occupied: Size,
+  failed: Size,
+  masked: Size,
+  shorted: Size,
+  usable: Size,
+  cause: Socket?,
+}
+
+ChannelCounts is Shown {
+  fn text(self) -> Text {
+    counts = "{@occupied} occupied, {@failed} failed, {@masked} masked, {@shorted} shorted, {@usable} usable"
+    status = if @cause is some(socket) { " (down since socket {socket} shorted)" } else { "" }
+    "channel {@channel}: {counts}{status}"
+  }
+}
+
 // Returns an empty board, all of whose sockets are usable.
 pub fn Board.new() -> Board {
   claim every socket: Socket { result.is_usable(socket) }
@@ -84,6 +104,23 @@ pub fn Board.cause(self, channel: Channel) -> Socket? {
   claim if result is some(socket) { @shorted.has(socket) and socket.channel() == channel }
 
   @causes[Int(channel)]
+}
+
+pub fn Board.counts(self, channel: Channel) -> ChannelCounts {
+  ChannelCounts {
+    channel,
+    occupied: @occupied.in_channel(channel).size(),
+    failed: @failed.in_channel(channel).size(),
+    masked: @masked.in_channel(channel).size(),
+    shorted: @shorted.in_channel(channel).size(),
+    usable: @usable().in_channel(channel).size(),
+    cause: @cause(channel),
+  }
+}
+
+// Returns the counts of all sixteen channels, in order.
+pub fn Board.report(self) -> List<ChannelCounts> {
+  List.filled_by(channel_count, number => @counts(Channel(number)))
 }
 
 // Returns the sockets that `place` would fill, which are the usable ones with the lowest numbers.
@@ -186,7 +223,7 @@ pub fn Board.clear_failure(edit self, socket: Socket) {
 pub fn Board.report_short(edit self, socket: Socket) -> SocketSet {
   spec channel = socket.channel()
 
-  claim result == @occupied.intersection(SocketSet.of_channel(channel))
+  claim result == @occupied.in_channel(channel)
   claim @shorted == (old @shorted).including(socket) and @differs_only_in_shorts(old self)
   claim every other: Channel {
     @cause(other)
@@ -203,7 +240,7 @@ pub fn Board.report_short(edit self, socket: Socket) -> SocketSet {
 
   if @cause(socket.channel()) is none { @causes[Int(socket.channel())] = socket }
   @shorted = @shorted.including(socket)
-  @occupied.intersection(SocketSet.of_channel(socket.channel()))
+  @occupied.in_channel(socket.channel())
 }
 
 // Clears all of a channel's shorts. Its sockets that are masked, failed or occupied stay that way.

@@ -128,3 +128,19 @@ test "clearing a channel that has no short changes nothing" {
   board.clear_short(3)
   expect board == before
 }
+
+test "the report has a line of counts for each channel" {
+  var board = Board.new()
+  for socket in [Socket(0), 1, 2, 127] { board.mask(socket) }
+  _ = board.place(9)
+  for socket in [Socket(2), 3, 8] { _ = board.report_failure(socket) }
+  for socket in [Socket(14), 9] { _ = board.report_short(socket) }
+
+  lines = board.report().map(counts => "{counts}")
+  expect lines.size == 16
+  expect lines[0] == "channel 0: 4 occupied, 2 failed, 3 masked, 0 shorted, 0 usable"
+  expect lines[1]
+    == "channel 1: 3 occupied, 1 failed, 0 masked, 2 shorted, 0 usable (down since socket 14 shorted)"
+  expect lines[2] == "channel 2: 0 occupied, 0 failed, 0 masked, 0 shorted, 8 usable"
+  expect lines[15] == "channel 15: 0 occupied, 0 failed, 1 masked, 0 shorted, 7 usable"
+}

@@ -106,6 +106,14 @@ pub fn SocketSet.complement(self) -> SocketSet {
   SocketSet { bits: @bits.bit_not() }
 }
 
+pub fn SocketSet.in_channel(self, channel: Channel) -> SocketSet {
+  claim every socket: Socket {
+    result.has(socket) == (@has(socket) and socket.channel() == channel)
+  }
+
+  @intersection(SocketSet.of_channel(channel))
+}
+
 // Returns all eight sockets of each channel in which this set has any.
 pub fn SocketSet.whole_channels(self) -> SocketSet {
   claim every socket: Socket { result.has(socket) == @touches(socket.channel()) }
@@ -246,7 +254,7 @@ proof fn filled_if_touched(set: SocketSet, socket: Socket) {
 
   claim filled.has(socket) == set.touches(socket.channel())
 
-  in_channel = set.intersection(SocketSet.of_channel(socket.channel()))
+  in_channel = set.in_channel(socket.channel())
   prove filled.has(socket) == (in_channel.bits != u128.zero) by bits
   prove in_channel.is_empty() == (not set.touches(socket.channel()))
 }
