@@ -1,0 +1,119 @@
+// Compares a Board with a plain model that's written from the spec, and uses no masks.
+import burnin { Board, Channel, ChannelCounts, NotEnoughSockets, Socket, SocketOccupied, SocketSet }
+
+// Each list holds socket numbers. The shorts are in the order that they were first reported.
+type Model {
+  occupied: List<Int> = [],
+  failed: List<Int> = [],
+  masked: List<Int> = [],
+  shorts: List<Int> = [],
+}
+
+fn Model.usable(self) -> List<Int> {
+  List.filled_by(128, socket => socket).filter(socket => {
+    is_down = @shorts.any(short => short / 8 == socket / 8)
+    not (is_down or @occupied.has(socket) or @failed.has(socket) or @masked.has(socket))
+  })
+}
+
+fn within_channel(sockets: [Int], channel: Int) -> List<Int> {
+  sockets.filter(socket => socket / 8 == channel)
+}
+
+fn numbers(set: SocketSet) -> List<Int> { set.list().map(socket => Int(socket)) }
+
+type LotSize = Int where 0 <= it <= 130
+
+// A nearby step acts on the channel of the step before it, so that steps often meet.
+type Offset = Int where 0 <= it < 8
+type Target = anywhere(Socket) | nearby(Offset)
+
+type Action =
+  | mask
+  | unmask
+  | report_failure
+  | clear_failure
+  | report_short
+  | clear_short
+  | unload(List<Socket>)
+  | place(LotSize)
+
+fn act(edit board: Board, edit model: Model, action: Action, number: Int) {
+  socket = Socket(number)
+  match action {
+    :mask => if model.occupied.has(number) {
+      expect board.mask(socket) fails SocketOccupied { socket }
+    } else {
+      board.mask(socket)
+      model.masked.push_unique(number)
+    }
+    :unmask => {
+      board.unmask(socket)
+      model.masked.retain(other => other != number)
+    }
+    :report_failure => {
+      expect board.report_failure(socket) == model.occupied.has(number)
+      model.occupied.retain(other => other != number)
+      model.failed.push_unique(number)
+    }
+    :clear_failure => {
+      board.clear_failure(socket)
+      model.failed.retain(other => other != number)
+    }
+    :report_short => {
+      expect numbers(board.report_short(socket))
+        == within_channel(model.occupied, number / 8).sorted()
+      model.shorts.push_unique(number)
+    }
+    :clear_short => {
+      board.clear_short(Channel(number / 8))
+      model.shorts.retain(other => other / 8 != number / 8)
+    }
+    :unload(others) => {
+      chosen = others + [socket]
+      emptied = model.occupied.filter(other => chosen.has(Socket(other)))
+      expect numbers(board.unload(SocketSet.of(chosen))) == emptied.sorted()
+      model.occupied.retain(other => not emptied.has(other))
+    }
+    :place(count) => {
+      usable = model.usable()
+      if count <= usable.size {
+        expect numbers(board.place(count)) == usable[..count]
+        model.occupied.extend(usable[..count])
+      } else {
+        expect board.place(count) fails NotEnoughSockets { wanted: count, free: usable.size }
+      }
+    }
+  }
+}
+
+fn expect_same(board: Board, model: Model) {
+  usable = model.usable()
+  expect numbers(board.occupied) == model.occupied.sorted()
+  expect numbers(board.failed) == model.failed.sorted()
+  expect numbers(board.masked) == model.masked.sorted()
+  expect numbers(board.shorted) == model.shorts.sorted()
+  expect numbers(board.usable()) == usable
+  expect board.report() == List.filled_by(16, channel => ChannelCounts {
+    channel: Channel(channel),
+    occupied: within_channel(model.occupied, channel).size,
+    failed: within_channel(model.failed, channel).size,
+    masked: within_channel(model.masked, channel).size,
+    shorted: within_channel(model.shorts, channel).size,
+    usable: within_channel(usable, channel).size,
+    cause: within_channel(model.shorts, channel).first().map(number => Socket(number)),
+  })
+}
+
+test "a board agrees with the model after every step" (steps: List<(Action, Target)>) {
+  var board = Board.new(), model = Model {}, number = 0
+  for (action, target) in steps {
+    number = match target {
+      :anywhere(socket) => Int(socket)
+      :nearby(offset) => number / 8 * 8 + offset
+    }
+
+    act(edit board, edit model, action, number)
+    expect_same(board, model)
+  }
+}
