@@ -4,6 +4,7 @@
 pub module
 
 must be proved
+must not panic
 
 import ./sockets { channel_count }
 
