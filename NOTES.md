@@ -14,3 +14,10 @@
 5. A short takes down its whole channel and no other, and the record says which socket caused it.
 6. Clearing a channel's short restores only the sockets that nothing else disables.
 7. A part stays on the record until it's unloaded or its own socket fails.
+
+## Other rules
+- Repeating a mask, a failure or a short changes nothing more, and nor does lifting one that isn't there.
+- A lot of 0 parts always fits, even on a full board.
+- A short in a masked or failed socket still takes its channel down.
+- A socket may be in several of a channel's counts, as when it's both masked and failed, so they needn't add up to eight.
+- The board doesn't know which lot a part belongs to. Unloading a set of sockets takes out whatever parts they hold now.

@@ -1,2 +1,58 @@
 # burnin
-Tracks which of a burn-in board's 128 sockets hold parts, have failed or are masked.
+Tracks which of a burn-in board's 128 sockets hold parts, have failed or are masked, plans where to place a lot of parts, and reports counts for the board's log. Sockets are numbered 0 to 127, in sixteen driver channels of eight, so channel 0 drives sockets 0 to 7. One shorted socket takes its whole channel down.
+
+Add the package with `stet add PATH_TO_THIS_FOLDER lab/burnin`, and then:
+
+```stet
+import lab/burnin { Board, Socket }
+
+fn main() {
+  var board = Board.new()
+  board.mask(2)
+
+  // Check a number that comes from outside, such as one from the tester.
+  shorted = Socket.of(10) else return
+  _ = board.report_short(shorted)
+
+  lot = board.place(9) catch e {
+    Console.print("only {e.free} sockets are free")
+    return
+  }
+
+  Console.print("{lot}")  // [0, 1, 3, 4, 5, 6, 7, 16, 17]
+  for counts in board.report() { Console.print("{counts}") }
+}
+```
+
+demo/main.stet follows a board through a whole run. A `Board` is a plain value in memory, so keep one for each board in the lab.
+
+| Call | What it does |
+|-|-|
+| `mask(socket)`, `unmask(socket)` | Takes a socket out of use for maintenance, or puts it back. Masking fails with `SocketOccupied` if the socket holds a part. |
+| `place(count)` | Fills the usable sockets with the lowest numbers, and returns them. If there are too few, it places nothing and fails with `NotEnoughSockets { wanted, free }`. |
+| `plan(count)` | Gives the answer that `place` would, and changes nothing. |
+| `unload(sockets)` | Takes the parts out of a set of sockets, and returns those that held one. Pass `board.occupied` to empty the board. |
+| `report_failure(socket)` | Marks a socket as failed. Returns true if it held a part, which is now off the record and has to be pulled. |
+| `clear_failure(socket)` | Records that a failed socket has been repaired. |
+| `report_short(socket)` | Takes the socket's channel down, and returns the channel's occupied sockets. They stay occupied until they're unloaded. |
+| `clear_short(channel)` | Clears all of a channel's shorts. Sockets that are masked, failed or occupied stay that way. |
+| `cause(channel)` | Returns the first socket that shorted in the channel, or none if the channel is up. |
+| `counts(channel)`, `report()` | Returns one channel's counts, or all sixteen. Each prints as a line for the log. |
+| `occupied`, `failed`, `masked`, `shorted`, `down()`, `usable()` | Each is a `SocketSet`. `down()` is every socket of the channels that have a short, and `usable()` is those that could take a part now. |
+
+`Socket` and `Channel` are different types, so one can't be passed for the other, and `socket.channel()` gives a socket's channel. A literal works for either. For a number from outside, `Socket.of(n)`, `Channel.of(n)` and, for a count, `Size.of(n)` return none if it's out of range.
+
+Make a `SocketSet` with `SocketSet.of([3, 4])`, `only(socket)` or `of_channel(channel)`. It has `has`, `size`, `is_empty`, `list`, `in_channel`, `union`, `intersection`, `difference` and `complement`.
+
+## What's proved
+These hold for every board and every call:
+- A part is never placed in a socket that's masked, failed or already occupied, or anywhere in a channel that holds a shorted socket.
+- No socket is both occupied and failed or masked.
+- Asking for n parts when at least n sockets are usable places exactly n, in the lowest of them. Asking for more changes nothing, and reports how many are free.
+- A short takes down its own channel and no other. The channel's cause is the first socket that shorted since it was last cleared.
+- Clearing a short restores exactly those of the channel's sockets that aren't masked, failed or occupied, and leaves the other channels alone.
+- A part stays on the record until it's unloaded or its own socket fails.
+- Nothing in the package can panic. A socket, channel or count that's out of range is stopped in the caller's code, before it gets here.
+
+## What's only tested
+The counts per channel and the order of `list()` are compared with a plain model, over generated runs of changes to a board. The wording of log lines and failures is tested by examples.

@@ -41,6 +41,7 @@ test "an empty board takes a lot of any size from 0 to 128" {
   var board = Board.new()
   expect board.place(count).size() == count
   expect board.usable().size() == 128 - count
+  expect board.place(0).is_empty()
 }
 
 test "a lot that doesn't fit places nothing, and says how many sockets are free" {
@@ -53,6 +54,7 @@ test "a lot that doesn't fit places nothing, and says how many sockets are free"
   expect board == before
 }
 
+expect "{SocketOccupied { socket: 7 }}" == "socket 7 holds a part, so unload it before masking it"
 expect "{NotEnoughSockets { wanted: 2, free: 1 }}" == "can't place 2 parts with 1 socket free"
 
 test "a socket can't be masked until its part is unloaded" {
