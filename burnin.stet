@@ -181,6 +181,7 @@ pub fn Board.unload(edit self, chosen: SocketSet) -> SocketSet {
 // Takes an empty socket out of use for maintenance.
 pub fn Board.mask(edit self, socket: Socket) fails SocketOccupied {
   claim fails == (old @occupied).has(socket)
+  claim if fails SocketOccupied { socket: named } { named == socket }
   claim if fails { self == old self }
   claim if succeeds {
     self == Board { ..old self, masked: (old @masked).including(socket) }

@@ -67,6 +67,15 @@ test "a socket can't be masked until its part is unloaded" {
   expect board.occupied.list() == [0] and board.masked.list() == [1]
 }
 
+test "a refused mask names the socket that was asked for" {
+  socket = Socket(each(0..128))
+  var board = Board.new()
+  _ = board.place(128)
+  before = board
+  expect board.mask(socket) fails SocketOccupied { socket }
+  expect board == before
+}
+
 test "a socket that fails gives up its part, once" {
   var board = Board.new()
   _ = board.place(3)
