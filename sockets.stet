@@ -138,6 +138,9 @@ fn fill_bytes(word: u64) -> u64 {
 pub fn SocketSet.list(self) -> List<Socket> {
   claim every socket: Socket { result.has(socket) == @has(socket) }
   claim result.size == @size()
+  claim every later in 0..result.size {
+    every earlier in 0..later { result[earlier] < result[later] }
+  }
 
   var sockets = List<Socket>()
   for number in 0..socket_count {

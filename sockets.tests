@@ -9,6 +9,12 @@ test "each socket has a bit of its own" {
   expect SocketSet.only(socket).size() == 1
 }
 
+test "a list rises and has no repeats, whatever order the set was made in" {
+  expect SocketSet.empty().list() == []
+  expect SocketSet.of([127, 64, 63, 64, 8, 7, 0, 127]).list() == [0, 7, 8, 63, 64, 127]
+  expect SocketSet.empty().complement().list() == List.filled_by(128, number => Socket(number))
+}
+
 test "the operations agree with those of a Set" (left: List<Socket>, right: List<Socket>) {
   a = SocketSet.of(left)
   b = SocketSet.of(right)
