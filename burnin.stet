@@ -108,6 +108,13 @@ pub fn Board.cause(self, channel: Channel) -> Socket? {
 }
 
 pub fn Board.counts(self, channel: Channel) -> ChannelCounts {
+  claim result.channel == channel and result.cause == @cause(channel)
+  claim result.occupied == @occupied.count_in(channel)
+  claim result.failed == @failed.count_in(channel)
+  claim result.masked == @masked.count_in(channel)
+  claim result.shorted == @shorted.count_in(channel)
+  claim result.usable == @usable().count_in(channel)
+
   ChannelCounts {
     channel,
     occupied: @occupied.in_channel(channel).size(),
@@ -121,6 +128,9 @@ pub fn Board.counts(self, channel: Channel) -> ChannelCounts {
 
 // Returns the counts of all sixteen channels, in order.
 pub fn Board.report(self) -> List<ChannelCounts> {
+  claim result.size == 16
+  claim every channel: Channel { result[Int(channel)] == @counts(channel) }
+
   List.filled_by(channel_count, number => @counts(Channel(number)))
 }
 

@@ -55,7 +55,7 @@ pub fn SocketSet.of_channel(channel: Channel) -> SocketSet {
 pub fn SocketSet.has(self, socket: Socket) -> Bool { @bits.shr(Int(socket)).low & 1 == 1 }
 
 pub fn SocketSet.size(self) -> Size {
-  claim result == @count_below(socket_count)
+  claim result == @count_between(0, socket_count)
 
   proof ones_are_sockets(self, socket_count)
   @bits.count_ones()
@@ -111,6 +111,9 @@ pub fn SocketSet.in_channel(self, channel: Channel) -> SocketSet {
     result.has(socket) == (@has(socket) and socket.channel() == channel)
   }
 
+  claim result.size() == @count_in(channel)
+
+  proof only_channel_counts(self, channel, socket_count)
   @intersection(SocketSet.of_channel(channel))
 }
 
@@ -144,7 +147,7 @@ pub fn SocketSet.list(self) -> List<Socket> {
 
   var sockets = List<Socket>()
   for number in 0..socket_count {
-    invariant sockets.size == @count_below(number)
+    invariant sockets.size == @count_between(0, number)
 
     if @has(Socket(number)) { sockets.push(Socket(number)) }
   }
@@ -191,6 +194,12 @@ pub spec fn SocketSet.touches(self, channel: Channel) -> Bool {
   any socket: Socket { @has(socket) and socket.channel() == channel }
 }
 
+// Counts those of the channel's eight sockets that are in this set, one at a time.
+pub spec fn SocketSet.count_in(self, channel: Channel) -> Int {
+  first = 8 * Int(channel)
+  @count_between(first, first + 8)
+}
+
 // Whether this set has only sockets of `whole`, and skips none of them on the way to its last.
 pub spec fn SocketSet.is_start_of(self, whole: SocketSet) -> Bool {
   every socket: Socket {
@@ -202,9 +211,13 @@ pub spec fn SocketSet.is_start_of(self, whole: SocketSet) -> Bool {
   }
 }
 
-// Counts the set's sockets below `end`, one at a time.
-spec fn SocketSet.count_below(self, end: Int) -> Int {
-  if 0 < end <= socket_count { @count_below(end - 1) + Int(@has(Socket(end - 1))) } else { 0 }
+// Counts the set's sockets in `first..end`, one at a time.
+spec fn SocketSet.count_between(self, first: Int, end: Int) -> Int {
+  if 0 <= first < end <= socket_count {
+    @count_between(first, end - 1) + Int(@has(Socket(end - 1)))
+  } else {
+    0
+  }
 }
 
 // Counting a mask's bits gives the same answer as counting its sockets.
@@ -212,7 +225,7 @@ proof fn ones_are_sockets(set: SocketSet, end: Int) {
   require 0 <= end <= socket_count
   decreases end
 
-  claim set.below(end).bits.count_ones() == set.count_below(end)
+  claim set.below(end).bits.count_ones() == set.count_between(0, end)
 
   if end > 0 {
     ones_are_sockets(set, end - 1)
@@ -248,6 +261,19 @@ pub proof fn sizes_add_up(a: SocketSet, b: SocketSet) {
 
   ones_add_up(a.bits.low, b.bits.low)
   ones_add_up(a.bits.high, b.bits.high)
+}
+
+// Counting up through one channel's part of a set finds nothing before or after its eight sockets.
+proof fn only_channel_counts(set: SocketSet, channel: Channel, end: Int) {
+  require 0 <= end <= socket_count
+  decreases end
+
+  spec first = 8 * Int(channel)
+
+  claim set.intersection(SocketSet.of_channel(channel)).count_between(0, end)
+    == set.count_between(first, min(end, first + 8))
+
+  if end > 0 { only_channel_counts(set, channel, end - 1) }
 }
 
 proof fn filled_if_touched(set: SocketSet, socket: Socket) {
