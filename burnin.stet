@@ -115,6 +115,11 @@ pub fn Board.counts(self, channel: Channel) -> ChannelCounts {
   claim result.shorted == @shorted.count_in(channel)
   claim result.usable == @usable().count_in(channel)
 
+  // The log never offers a socket of a channel that's down, and never shows a short without its
+  // cause.
+  claim if result.shorted > 0 { result.usable == 0 }
+  claim (result.cause is not none) == (result.shorted > 0)
+
   ChannelCounts {
     channel,
     occupied: @occupied.in_channel(channel).size(),
@@ -131,7 +136,15 @@ pub fn Board.report(self) -> List<ChannelCounts> {
   claim result.size == 16
   claim every channel: Channel { result[Int(channel)] == @counts(channel) }
 
-  List.filled_by(channel_count, number => @counts(Channel(number)))
+  // The log loses no part and shows none twice, and a lot fits exactly when the log has room for
+  // it.
+  claim result.sum(counts => counts.occupied) == @occupied.size()
+  claim result.sum(counts => counts.usable) == @usable().size()
+
+  lines = List.filled_by(channel_count, number => @counts(Channel(number)))
+  proof sockets.channels_add_up(@occupied, lines, counts => counts.occupied)
+  proof sockets.channels_add_up(@usable(), lines, counts => counts.usable)
+  lines
 }
 
 // Returns the sockets that `place` would fill, which are the usable ones with the lowest numbers.

@@ -196,6 +196,8 @@ pub spec fn SocketSet.touches(self, channel: Channel) -> Bool {
 
 // Counts those of the channel's eight sockets that are in this set, one at a time.
 pub spec fn SocketSet.count_in(self, channel: Channel) -> Int {
+  claim 0 <= result <= 8 and (result > 0) == @touches(channel)
+
   first = 8 * Int(channel)
   @count_between(first, first + 8)
 }
@@ -213,6 +215,11 @@ pub spec fn SocketSet.is_start_of(self, whole: SocketSet) -> Bool {
 
 // Counts the set's sockets in `first..end`, one at a time.
 spec fn SocketSet.count_between(self, first: Int, end: Int) -> Int {
+  claim 0 <= result <= max(end - first, 0)
+  claim if 0 <= first and end <= socket_count {
+    (result > 0) == any socket: Socket { @has(socket) and first <= Int(socket) < end }
+  }
+
   if 0 <= first < end <= socket_count {
     @count_between(first, end - 1) + Int(@has(Socket(end - 1)))
   } else {
@@ -274,6 +281,30 @@ proof fn only_channel_counts(set: SocketSet, channel: Channel, end: Int) {
     == set.count_between(first, min(end, first + 8))
 
   if end > 0 { only_channel_counts(set, channel, end - 1) }
+}
+
+// The counts of the first few channels add up to the number of sockets in them.
+pub proof fn channels_add_up<Line: Exact>(set: SocketSet, lines: [Line], count: fn(Line) -> Int) {
+  require lines.size <= channel_count
+  require every number, line in lines { count(line) == set.count_in(Channel(number)) }
+  decreases lines.size
+
+  claim lines.sum(count) == set.count_between(0, 8 * lines.size)
+
+  if lines.size > 0 {
+    last = lines.size - 1
+    channels_add_up(set, lines[..last], count)
+    counts_join(set, 8 * last, 8 * lines.size)
+  }
+}
+
+proof fn counts_join(set: SocketSet, middle: Int, end: Int) {
+  require 0 <= middle <= end <= socket_count
+  decreases end
+
+  claim set.count_between(0, end) == set.count_between(0, middle) + set.count_between(middle, end)
+
+  if middle < end { counts_join(set, middle, end - 1) }
 }
 
 proof fn filled_if_touched(set: SocketSet, socket: Socket) {
