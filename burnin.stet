@@ -33,6 +33,32 @@ pub type Board {
     if cause is some(socket) { @shorted.has(socket) and Int(socket.channel()) == channel }
   }
 
+  // The rest are about changes, and also bind any method that's added later.
+
+  // No part goes into a socket that was masked or failed, or that shares a driver with a short.
+  // This doesn't use `is_usable`, so that a slip there can't loosen it.
+  claim every method {
+    every socket: Socket {
+      if @occupied.has(socket) and not (old @occupied).has(socket) {
+        not (old @masked).has(socket) and not (old @failed).has(socket) and every short: Socket {
+          if (old @shorted).has(short) or @shorted.has(short) { Int(short) / 8 != Int(socket) / 8 }
+        }
+      }
+    }
+  }
+
+  // A part, a mask, a failure or a short leaves the record only by a call that's meant to remove
+  // it.
+  claim every method except [unload, report_failure] { @occupied.has_all(old @occupied) }
+  claim every method except [unmask] { @masked.has_all(old @masked) }
+  claim every method except [clear_failure] { @failed.has_all(old @failed) }
+  claim every method except [clear_short] { @shorted.has_all(old @shorted) }
+
+  // Nothing rewrites the cause of a channel that's down.
+  claim every method except [clear_short] {
+    every channel, cause in old @causes { cause is none or @causes[channel] == cause }
+  }
+
 pub Board is Equal
 
 pub data SocketOccupied { socket: Socket }

@@ -202,6 +202,12 @@ pub spec fn SocketSet.count_in(self, channel: Channel) -> Int {
   @count_between(first, first + 8)
 }
 
+pub spec fn SocketSet.has_all(self, other: SocketSet) -> Bool {
+  every socket: Socket {
+    if other.has(socket) { @has(socket) }
+  }
+}
+
 // Whether this set has only sockets of `whole`, and skips none of them on the way to its last.
 pub spec fn SocketSet.is_start_of(self, whole: SocketSet) -> Bool {
   every socket: Socket {
