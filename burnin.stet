@@ -91,6 +91,16 @@ pub data ChannelCounts {
 
 ChannelCounts is Shown {
   fn text(self) -> Text {
+    // The lab keeps this line, so each number has to be beside its own label.
+    spec numbers = "channel {@channel}: {@occupied} occupied, {@failed} failed, {@masked} masked, "
+      + "{@shorted} shorted, {@usable} usable"
+
+    claim if @cause is some(socket) {
+      result == numbers + " (down since socket {socket} shorted)"
+    } else {
+      result == numbers
+    }
+
     counts = "{@occupied} occupied, {@failed} failed, {@masked} masked, {@shorted} shorted, {@usable} usable"
     status = if @cause is some(socket) { " (down since socket {socket} shorted)" } else { "" }
     "channel {@channel}: {counts}{status}"
