@@ -5,6 +5,7 @@ pub module
 
 must be proved
 must not panic
+must terminate
 
 import ./sockets { channel_count }
 
