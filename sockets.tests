@@ -2,6 +2,8 @@ expect SocketSet.empty().is_empty()
 expect SocketSet.empty().complement().size() == 128
 expect "{SocketSet.of([127, 0, 64, 63, 0])}" == "[0, 63, 64, 127]"
 expect Socket.of(-1) is none and Socket.of(128) is none
+expect Channel.of(-1) is none and Channel.of(16) is none
+expect Socket.of(0) == 0 and Socket.of(127) == 127 and Channel.of(0) == 0 and Channel.of(15) == 15
 
 test "each socket has a bit of its own" {
   socket = Socket(each(0..128))
