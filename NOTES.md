@@ -14,6 +14,8 @@
 5. A short takes down its whole channel and no other, and the record says which socket caused it.
 6. Clearing a channel's short restores only the sockets that nothing else disables.
 7. A part stays on the record until it's unloaded or its own socket fails.
+8. A mask, a failure or a short stays on the record until it's lifted, and a channel's cause doesn't change while it's down.
+9. The log gives every channel's true counts and its cause, in order, each under its own label.
 
 ## Other rules
 - Repeating a mask, a failure or a short changes nothing more, and nor does lifting one that isn't there.

@@ -52,7 +52,24 @@ These hold for every board and every call:
 - A short takes down its own channel and no other. The channel's cause is the first socket that shorted since it was last cleared.
 - Clearing a short restores exactly those of the channel's sockets that aren't masked, failed or occupied, and leaves the other channels alone.
 - A part stays on the record until it's unloaded or its own socket fails.
-- Nothing in the package can panic. A socket, channel or count that's out of range is stopped in the caller's code, before it gets here.
+- Masking is refused exactly when the socket holds a part. The refusal names that socket, and changes nothing.
+- The report has all sixteen channels, in order. Each has its cause, and the number of its eight sockets that are occupied, failed, masked, shorted and usable. Its log line shows each number beside its own label.
+- The report's occupied counts add up to the parts on the board, and its usable counts to the largest lot that fits. A channel with a short always shows a cause, and no usable sockets.
+- A set's `list()` has each of its sockets once, in rising order.
+- Every call ends, and nothing in the package can panic.
+
+A method that's added to `Board` later has to prove some of these too. It can't put a part where the first rule forbids, take a part, a mask, a failure or a short off the record, or change the cause of a channel that's down.
+
+### Where the proofs stop
+- They're about the record. They can't tell whether every short was reported, or whether a failed socket's part was really pulled.
+- They take `has` as the meaning of "in a set", and rely on the claims of Stet's standard library, which are proved separately.
+- The rules on later methods don't bind a function in burnin.stet that isn't a method on `edit self`, or a caller that replaces a whole board with another.
+
+## What's checked at run time
+`Socket(n)`, `Channel(n)` and a count that's passed as an `Int` are checked in the caller's code, and panic there if they're out of range. Use `Socket.of(n)` and the like for a number from outside. The package itself has no checks left to run.
 
 ## What's only tested
-The counts per channel and the order of `list()` are compared with a plain model, over generated runs of changes to a board. The wording of log lines and failures is tested by examples.
+- The wording of the two failures and of a printed set, and the demo's output, are tested by examples.
+- test/misuse.sh checks that the compiler refuses a socket in place of a channel or the reverse, a literal that's out of range, and a caller's write to a board's fields.
+
+Beside the proofs, tests/model.tests compares a board and its report with a plain model of the spec, over generated runs of changes. That catches a slip that the code and a claim share.
