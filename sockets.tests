@@ -17,6 +17,13 @@ test "a list rises and has no repeats, whatever order the set was made in" {
   expect SocketSet.empty().complement().list() == List.filled_by(128, number => Socket(number))
 }
 
+test "a printed set names all of its sockets, however many it has" {
+  first = each(0..=128)
+  numbers = List.filled_by(128 - first, offset => first + offset)
+  set = SocketSet.of(numbers.map(number => Socket(number)))
+  expect "{set}" == "[" + numbers.map(number => "{number}").join(", ") + "]"
+}
+
 test "the operations agree with those of a Set" (left: List<Socket>, right: List<Socket>) {
   a = SocketSet.of(left)
   b = SocketSet.of(right)
