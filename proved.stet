@@ -1,0 +1,41 @@
+// Calls the package as an importer would, to prove that each call takes every board and every
+// argument that its types allow. `must not panic` doesn't say so, since a `require` that's added to
+// a method would panic in its caller.
+
+import ./burnin { Board, Channel, Socket, SocketSet }
+
+pub type Change =
+  | mask(Socket)
+  | unmask(Socket)
+  | report_failure(Socket)
+  | clear_failure(Socket)
+  | report_short(Socket)
+  | clear_short(Channel)
+  | place(Size)
+  | unload(SocketSet)
+
+pub fn make_any_change(edit board: Board, change: Change) {
+  claim never panics
+
+  match change {
+    :mask(socket) => board.mask(socket)
+    :unmask(socket) => board.unmask(socket)
+    :report_failure(socket) => _ = board.report_failure(socket)
+    :clear_failure(socket) => board.clear_failure(socket)
+    :report_short(socket) => _ = board.report_short(socket)
+    :clear_short(channel) => board.clear_short(channel)
+    :place(count) => _ = board.place(count)
+    :unload(chosen) => _ = board.unload(chosen)
+  }
+}
+
+pub fn ask_any_question(board: Board, channel: Channel, count: Size) {
+  claim never panics
+
+  _ = board.usable()
+  _ = board.down()
+  _ = board.cause(channel)
+  _ = board.counts(channel)
+  _ = board.report()
+  _ = board.plan(count)
+}
