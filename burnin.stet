@@ -48,6 +48,10 @@ pub type Board {
     }
   }
 
+  // A part that lands on another leaves `occupied` as it was, so the rule above can't see it. Only
+  // list a method here if it claims, as `place` does, that each socket it fills was empty.
+  claim every method except [place] { (old @occupied).has_all(@occupied) }
+
   // A part, a mask, a failure or a short leaves the record only by a call that's meant to remove
   // it.
   claim every method except [unload, report_failure] { @occupied.has_all(old @occupied) }
