@@ -11,8 +11,14 @@ fn main() {
   board.mask(2)
 
   // Check a number that comes from outside, such as one from the tester.
-  shorted = Socket.of(10) else return
-  _ = board.report_short(shorted)
+  reported = 10
+  shorted = Socket.of(reported) else {
+    Console.print("there's no socket {reported}, so its short wasn't recorded")
+    return
+  }
+
+  suspect = board.report_short(shorted)
+  if not suspect.is_empty() { Console.print("don't trust the parts in {suspect}") }
 
   lot = board.place(9) catch e {
     Console.print("only {e.free} sockets are free")
