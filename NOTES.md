@@ -1,10 +1,12 @@
 # Notes
 
 ## Open questions about the spec
-- **What happens to the parts in a channel when it shorts?** The spec only keeps new parts out. Here they stay on the record as occupied until they're unloaded, since they're still in the board, and forgetting them would let a later lot be placed on top of them. Reporting the short returns their sockets, so that the lab can decide whether their burn-in counts.
-- **What happens to a part whose socket fails?** No socket may be both occupied and failed, and a tester's report can't be refused. So the part leaves the record, and the call says that there was one to pull.
+- **Does clearing one short clear the channel's others?** Here it does. If sockets 3 and 5 short, the log counts two but names only 3, and once channel 0 is cleared, a lot may go into 5, repaired or not. If a second short is "something else" that disables the channel, shorts should be cleared a socket at a time, and the channel stay down until the last.
+- **What happens to the parts in a channel when it shorts?** The spec only keeps new parts out. Here they stay on the record as occupied until they're unloaded, since they're still in the board, and forgetting them would let a later lot be placed on top of them. Reporting the short returns their sockets, so that the lab can decide whether their burn-in counts. Once the short is cleared, nothing on the record tells them from good parts. The board could instead keep them marked until they're unloaded, or refuse to clear a channel that holds any.
+- **What happens to a part whose socket fails?** No socket may be both occupied and failed, and a tester's report can't be refused. So the part leaves the record, and the call says that there was one to pull. Nothing says so again: unloading the whole board doesn't list it, and once the failure is cleared, a lot may go into its socket. The board could instead keep a set of parts that are still to be pulled.
 - **Is a shorted socket also a failed one?** Here it isn't, so clearing the short restores it too. A socket that should stay out afterward has to be reported as failed, or masked.
-- **How are sockets numbered and wired?** Here sockets are 0 to 127 and channels 0 to 15, and channel c drives sockets 8c to 8c + 7.
+- **How are sockets numbered and wired?** Here sockets are 0 to 127 and channels 0 to 15, and channel c drives sockets 8c to 8c + 7. A tester that counts from 1 would have a short in its socket 8 take down the wrong channel.
+- **Should a board outlast its program?** A run takes days, but here a board is only in memory, and callers can't encode one. A new board has no masks or shorts, so a caller that restarts has to make its calls again. The package could instead offer a saved form.
 
 ## Rules that must always hold
 1. A part is never placed in a socket that's masked, failed or already occupied, or anywhere in a channel that holds a shorted socket.

@@ -30,23 +30,23 @@ fn main() {
 }
 ```
 
-demo/main.stet follows a board through a whole run. A `Board` is a plain value in memory, so keep one for each board in the lab.
+demo/main.stet follows a board through a whole run. A `Board` is a plain value in memory, so keep one for each board in the lab. It can't be saved, so to survive a restart, keep a record of your calls and make them again.
 
 | Call | What it does |
 |-|-|
 | `mask(socket)`, `unmask(socket)` | Takes a socket out of use for maintenance, or puts it back. Masking fails with `SocketOccupied` if the socket holds a part. |
 | `place(count)` | Fills the usable sockets with the lowest numbers, and returns them. If there are too few, it places nothing and fails with `NotEnoughSockets { wanted, free }`. |
 | `plan(count)` | Gives the answer that `place` would, and changes nothing. |
-| `unload(sockets)` | Takes the parts out of a set of sockets, and returns those that held one. Pass `board.occupied` to empty the board. |
+| `unload(sockets)` | Takes the parts out of a set of sockets, and returns those that held one. Pass `board.occupied` to take out every part that's on the record. |
 | `report_failure(socket)` | Marks a socket as failed. Returns true if it held a part, which is now off the record and has to be pulled. |
 | `clear_failure(socket)` | Records that a failed socket has been repaired. |
 | `report_short(socket)` | Takes the socket's channel down, and returns the channel's occupied sockets. They stay occupied until they're unloaded. |
-| `clear_short(channel)` | Clears all of a channel's shorts. Sockets that are masked, failed or occupied stay that way. |
+| `clear_short(channel)` | Clears all of a channel's shorts, and not just the one that the log names, so first repair each of `shorted.in_channel(channel)`. Sockets that are masked, failed or occupied stay that way. |
 | `cause(channel)` | Returns the first socket that shorted in the channel, or none if the channel is up. |
 | `counts(channel)`, `report()` | Returns one channel's counts, or all sixteen. Each prints as a line for the log. |
 | `occupied`, `failed`, `masked`, `shorted`, `down()`, `usable()` | Each is a `SocketSet`. `down()` is every socket of the channels that have a short, and `usable()` is those that could take a part now. |
 
-`Socket` and `Channel` are different types, so one can't be passed for the other, and `socket.channel()` gives a socket's channel. A literal works for either. For a number from outside, `Socket.of(n)`, `Channel.of(n)` and, for a count, `Size.of(n)` return none if it's out of range.
+`Socket` and `Channel` are different types, so one can't be passed for the other, and `socket.channel()` gives a socket's channel. A literal works for either, so `clear_short(9)` clears channel 9, and not socket 9's channel. For a number from outside, `Socket.of(n)`, `Channel.of(n)` and, for a count, `Size.of(n)` return none if it's out of range.
 
 Make a `SocketSet` with `SocketSet.of([3, 4])`, `only(socket)` or `of_channel(channel)`. It has `has`, `size`, `is_empty`, `list`, `in_channel`, `union`, `intersection`, `difference` and `complement`.
 
@@ -62,12 +62,12 @@ These hold for every board and every call:
 - The report has all sixteen channels, in order. Each has its cause, and the number of its eight sockets that are occupied, failed, masked, shorted and usable. Its log line shows each number beside its own label.
 - The report's occupied counts add up to the parts on the board, and its usable counts to the largest lot that fits. A channel with a short always shows a cause, and no usable sockets.
 - A set's `list()` has each of its sockets once, in rising order.
-- Every call ends, and nothing in the package can panic.
+- Every call ends, and nothing in the package can panic. Each of the board's calls takes any board, and any argument of the right type.
 
-A method that's added to `Board` later has to prove some of these too. It can't put a part where the first rule forbids, take a part, a mask, a failure or a short off the record, or change the cause of a channel that's down.
+A method that's added to `Board` later has to prove some of these too. Unless burnin.stet lists it as an exception, it can't add a part, take a part, a mask, a failure or a short off the record, or change the cause of a channel that's down. Even an exception can't put a part in a masked or failed socket, or in a channel that's down.
 
 ### Where the proofs stop
-- They're about the record. They can't tell whether every short was reported, or whether a failed socket's part was really pulled.
+- They're about the record. They can't tell whether every short was reported, whether each was repaired before its channel was cleared, or whether a failed socket's part was really pulled.
 - They take `has` as the meaning of "in a set", and rely on the claims of Stet's standard library, which are proved separately.
 - The rules on later methods don't bind a function in burnin.stet that isn't a method on `edit self`, or a caller that replaces a whole board with another.
 
@@ -75,7 +75,7 @@ A method that's added to `Board` later has to prove some of these too. It can't 
 `Socket(n)`, `Channel(n)` and a count that's passed as an `Int` are checked in the caller's code, and panic there if they're out of range. Use `Socket.of(n)` and the like for a number from outside. The package itself has no checks left to run.
 
 ## What's only tested
-- The wording of the two failures and of a printed set, and the demo's output, are tested by examples.
+- The wording of the two failures, and the demo's output, are tested by examples. A printed set is tested at every size.
 - test/misuse.sh checks that the compiler refuses a socket in place of a channel or the reverse, a literal that's out of range, and a caller's write to a board's fields.
 
 Beside the proofs, tests/model.tests compares a board and its report with a plain model of the spec, over generated runs of changes. That catches a slip that the code and a claim share.
