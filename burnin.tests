@@ -112,6 +112,15 @@ test "the first short stays the cause until the channel is cleared" {
   expect board.cause(1) == 10
 }
 
+test "no part goes into a channel while its second short is unrepaired" {
+  var board = Board.new()
+  _ = board.report_short(3)
+  _ = board.report_short(5)
+  repaired = board.cause(0) else panic("channel 0 has a short")
+  board.clear_short(repaired.channel())
+  expect board.place(8).list() == [8, 9, 10, 11, 12, 13, 14, 15]
+}
+
 test "a short names the parts in its channel, and no later lot lands on them" {
   var board = Board.new()
   _ = board.place(11)
