@@ -59,6 +59,15 @@ pub type Board {
   claim every method except [clear_failure] { @failed.has_all(old @failed) }
   claim every method except [clear_short] { @shorted.has_all(old @shorted) }
 
+  // Each short needs its own repair, so no call takes two of them off the record.
+  claim every method {
+    every cleared: Socket {
+      if (old @shorted).has(cleared) and not @shorted.has(cleared) {
+        @shorted.has_all((old @shorted).excluding(cleared))
+      }
+    }
+  }
+
   // Nothing rewrites the cause of a channel that's down.
   claim every method except [clear_short] {
     every channel, cause in old @causes { cause is none or @causes[channel] == cause }
