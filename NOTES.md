@@ -1,7 +1,6 @@
 # Notes
 
 ## Open questions about the spec
-- **Does clearing one short clear the channel's others?** Here it does. If sockets 3 and 5 short, the log counts two but names only 3, and once channel 0 is cleared, a lot may go into 5, repaired or not. If a second short is "something else" that disables the channel, shorts should be cleared a socket at a time, and the channel stay down until the last.
 - **What happens to the parts in a channel when it shorts?** The spec only keeps new parts out. Here they stay on the record as occupied until they're unloaded, since they're still in the board, and forgetting them would let a later lot be placed on top of them. Reporting the short returns their sockets, so that the lab can decide whether their burn-in counts. Once the short is cleared, nothing on the record tells them from good parts. The board could instead keep them marked until they're unloaded, or refuse to clear a channel that holds any.
 - **What happens to a part whose socket fails?** No socket may be both occupied and failed, and a tester's report can't be refused. So the part leaves the record, and the call says that there was one to pull. Nothing says so again: unloading the whole board doesn't list it, and once the failure is cleared, a lot may go into its socket. The board could instead keep a set of parts that are still to be pulled.
 - **Is a shorted socket also a failed one?** Here it isn't, so clearing the short restores it too. A socket that should stay out afterward has to be reported as failed, or masked.
@@ -13,14 +12,16 @@
 2. No socket is both occupied and failed or masked.
 3. Asking to place n parts on a board with at least n usable sockets places exactly n.
 4. Asking for more than are usable places none, and reports how many are free.
-5. A short takes down its whole channel and no other, and the record says which socket caused it.
-6. Clearing a channel's short restores only the sockets that nothing else disables.
+5. A short takes down its whole channel and no other, and the channel takes no new part until each of its shorts has been cleared. Its cause is always the earliest reported of the shorts that are left.
+6. Clearing a socket's short clears that short alone, and restores only the sockets that nothing else disables.
 7. A part stays on the record until it's unloaded or its own socket fails.
-8. A mask, a failure or a short stays on the record until it's lifted, and a channel's cause doesn't change while it's down.
+8. A mask, a failure or a short stays on the record until it's lifted.
 9. The log gives every channel's true counts and its cause, in order, each under its own label.
 
 ## Other rules
 - Repeating a mask, a failure or a short changes nothing more, and nor does lifting one that isn't there.
+- A short that's cleared and then reported again comes after its channel's other shorts.
+- Two boards are equal only if each channel's shorts are in the same order. The order between channels doesn't count.
 - A lot of 0 parts always fits, even on a full board.
 - A short in a masked or failed socket still takes its channel down.
 - A socket may be in several of a channel's counts, as when it's both masked and failed, so they needn't add up to eight.

@@ -41,12 +41,12 @@ demo/main.stet follows a board through a whole run. A `Board` is a plain value i
 | `report_failure(socket)` | Marks a socket as failed. Returns true if it held a part, which is now off the record and has to be pulled. |
 | `clear_failure(socket)` | Records that a failed socket has been repaired. |
 | `report_short(socket)` | Takes the socket's channel down, and returns the channel's occupied sockets. They stay occupied until they're unloaded. |
-| `clear_short(channel)` | Clears all of a channel's shorts, and not just the one that the log names, so first repair each of `shorted.in_channel(channel)`. Sockets that are masked, failed or occupied stay that way. |
-| `cause(channel)` | Returns the first socket that shorted in the channel, or none if the channel is up. |
+| `clear_short(socket)` | Clears that socket's short alone. Its channel stays down until its last short is cleared, and sockets that are masked, failed or occupied stay that way. |
+| `cause(channel)` | Returns the earliest reported of the channel's shorts that are still on the record, or none if the channel is up. `shorted.in_channel(channel)` has them all. |
 | `counts(channel)`, `report()` | Returns one channel's counts, or all sixteen. Each prints as a line for the log. |
 | `occupied`, `failed`, `masked`, `shorted`, `down()`, `usable()` | Each is a `SocketSet`. `down()` is every socket of the channels that have a short, and `usable()` is those that could take a part now. |
 
-`Socket` and `Channel` are different types, so one can't be passed for the other, and `socket.channel()` gives a socket's channel. A literal works for either, so `clear_short(9)` clears channel 9, and not socket 9's channel. For a number from outside, `Socket.of(n)`, `Channel.of(n)` and, for a count, `Size.of(n)` return none if it's out of range.
+`Socket` and `Channel` are different types, so one can't be passed for the other, and `socket.channel()` gives a socket's channel. A literal works for either, so `cause(9)` asks about channel 9, and not socket 9's channel. For a number from outside, `Socket.of(n)`, `Channel.of(n)` and, for a count, `Size.of(n)` return none if it's out of range.
 
 Make a `SocketSet` with `SocketSet.of([3, 4])`, `only(socket)` or `of_channel(channel)`. It has `has`, `size`, `is_empty`, `list`, `in_channel`, `union`, `intersection`, `difference` and `complement`.
 
@@ -55,8 +55,8 @@ These hold for every board and every call:
 - A part is never placed in a socket that's masked, failed or already occupied, or anywhere in a channel that holds a shorted socket.
 - No socket is both occupied and failed or masked.
 - Asking for n parts when at least n sockets are usable places exactly n, in the lowest of them. Asking for more changes nothing, and reports how many are free.
-- A short takes down its own channel and no other. The channel's cause is the first socket that shorted since it was last cleared.
-- Clearing a short restores exactly those of the channel's sockets that aren't masked, failed or occupied, and leaves the other channels alone.
+- A short takes down its own channel and no other. The channel's cause is the earliest reported of the shorts that it still has, and repeating a short changes nothing.
+- Clearing a short takes just that one off the record, and changes nothing if the socket has none. The channel stays down until its last short is cleared, which restores exactly those of its sockets that aren't masked, failed or occupied. The other channels are left alone.
 - A part stays on the record until it's unloaded or its own socket fails.
 - Masking is refused exactly when the socket holds a part. The refusal names that socket, and changes nothing.
 - The report has all sixteen channels, in order. Each has its cause, and the number of its eight sockets that are occupied, failed, masked, shorted and usable. Its log line shows each number beside its own label.
@@ -64,10 +64,10 @@ These hold for every board and every call:
 - A set's `list()` has each of its sockets once, in rising order.
 - Every call ends, and nothing in the package can panic. Each of the board's calls takes any board, and any argument of the right type.
 
-A method that's added to `Board` later has to prove some of these too. Unless burnin.stet lists it as an exception, it can't add a part, take a part, a mask, a failure or a short off the record, or change the cause of a channel that's down. Even an exception can't put a part in a masked or failed socket, or in a channel that's down.
+A method that's added to `Board` later has to prove some of these too. Unless burnin.stet lists it as an exception, it can't add a part, or take a part, a mask, a failure or a short off the record. Even an exception can't put a part in a masked or failed socket or in a channel that's down, clear two shorts at once, or reorder a channel's shorts.
 
 ### Where the proofs stop
-- They're about the record. They can't tell whether every short was reported, whether each was repaired before its channel was cleared, or whether a failed socket's part was really pulled.
+- They're about the record. They can't tell whether every short was reported, whether each was repaired before it was cleared, or whether a failed socket's part was really pulled.
 - They take `has` as the meaning of "in a set", and rely on the claims of Stet's standard library, which are proved separately.
 - The rules on later methods don't bind a function in burnin.stet that isn't a method on `edit self`, or a caller that replaces a whole board with another.
 
@@ -76,6 +76,7 @@ A method that's added to `Board` later has to prove some of these too. Unless bu
 
 ## What's only tested
 - The wording of the two failures, and the demo's output, are tested by examples. A printed set is tested at every size.
+- That two boards with the same shorts in the same order are equal, however they got there, is tested on generated runs.
 - test/misuse.sh checks that the compiler refuses a socket in place of a channel or the reverse, a literal that's out of range, and a caller's write to a board's fields.
 
 Beside the proofs, tests/model.tests compares a board and its report with a plain model of the spec, over generated runs of changes. That catches a slip that the code and a claim share.

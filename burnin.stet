@@ -7,31 +7,46 @@ must be proved
 must not panic
 must terminate
 
-import ./sockets { channel_count }
+import ./sockets { channel_count, socket_count, sockets_per_channel }
 
 pub type Socket = sockets.Socket
 pub type Channel = sockets.Channel
 pub type SocketSet = sockets.SocketSet
+
+// A short's place among those of its channel, in the order that they were reported. The earliest is
+// 1, and a socket that has no short is 0.
+type Rank = u8 where it <= sockets_per_channel
 
 pub type Board {
   pub readonly occupied: SocketSet,
   pub readonly failed: SocketSet,
   pub readonly masked: SocketSet,
   pub readonly shorted: SocketSet,
-  // The first socket to short in each channel, which `shorted` can't tell from any later ones.
-  causes: [Socket?; channel_count],
+  // One for each socket. Lists would be simpler, but a Board would stop being a plain value.
+  ranks: [Rank; socket_count],
 }
   // No socket is both occupied and failed or masked.
   claim every socket: Socket {
     if @occupied.has(socket) { not @failed.has(socket) and not @masked.has(socket) }
   }
 
-  // A channel has a cause exactly when it has a short, and the cause is one of its shorted sockets.
+  // A channel's shorts are ranked from 1 with no ties or gaps, so boards whose shorts are in the
+  // same order are equal, however they got there.
   claim every socket: Socket {
-    if @shorted.has(socket) { @causes[Int(socket.channel())] is not none }
+    (@ranks[Int(socket)] > 0) == @shorted.has(socket)
+      and @ranks[Int(socket)] <= @shorted.count_in(socket.channel())
   }
-  claim every channel, cause in @causes {
-    if cause is some(socket) { @shorted.has(socket) and Int(socket.channel()) == channel }
+  claim every socket: Socket {
+    every other: Socket {
+      if @shorted.has(socket) and other != socket and other.channel() == socket.channel() {
+        @ranks[Int(other)] != @ranks[Int(socket)]
+      }
+    }
+  }
+  claim every channel: Channel {
+    every rank in 1..=@shorted.count_in(channel) {
+      any socket: Socket { socket.channel() == channel and @ranks[Int(socket)] == rank }
+    }
   }
 
   // The rest are about changes, and also bind any method that's added later.
@@ -68,9 +83,29 @@ pub type Board {
     }
   }
 
-  // Nothing rewrites the cause of a channel that's down.
-  claim every method except [clear_short] {
-    every channel, cause in old @causes { cause is none or @causes[channel] == cause }
+  // Shorts keep their order while they're on the record, and a new one comes after the rest.
+  claim every method {
+    every kept: Socket {
+      every other: Socket {
+        if (old @shorted).has(kept) and @shorted.has(kept) and @shorted.has(other) {
+          @shorted_before(kept, other)
+            == if (old @shorted).has(other) {
+              (old self).shorted_before(kept, other)
+            } else {
+              other.channel() == kept.channel()
+            }
+        }
+      }
+    }
+  }
+
+  // Nothing rewrites the cause of a channel while that short is on the record.
+  claim every method {
+    every channel: Channel {
+      if (old self).cause(channel) is some(cause) and @shorted.has(cause) {
+        @cause(channel) == cause
+      }
+    }
   }
 
 pub Board is Equal
@@ -131,7 +166,7 @@ pub fn Board.new() -> Board {
     failed: nothing,
     masked: nothing,
     shorted: nothing,
-    causes: [none; channel_count],
+    ranks: [0; socket_count],
   }
 }
 
@@ -149,12 +184,21 @@ pub fn Board.down(self) -> SocketSet {
   @shorted.whole_channels()
 }
 
-// Returns the socket whose short took the channel down, or none if the channel is up.
+// Returns the earliest reported of the shorts that keep the channel down, or none if it's up.
 pub fn Board.cause(self, channel: Channel) -> Socket? {
   claim (result is not none) == @shorted.touches(channel)
   claim if result is some(socket) { @shorted.has(socket) and socket.channel() == channel }
+  claim if result is some(socket) {
+    every other: Socket {
+      if @shorted.has(other) and other.channel() == channel and other != socket {
+        @shorted_before(socket, other)
+      }
+    }
+  }
 
-  @causes[Int(channel)]
+  first = Int(channel) * sockets_per_channel
+  offset = try @ranks[first..first + sockets_per_channel].find(1)
+  Socket(first + offset)
 }
 
 pub fn Board.counts(self, channel: Channel) -> ChannelCounts {
@@ -300,6 +344,7 @@ pub fn Board.report_short(edit self, socket: Socket) -> SocketSet {
 
   claim result == @occupied.in_channel(channel)
   claim @shorted == (old @shorted).including(socket) and @differs_only_in_shorts(old self)
+  claim if (old @shorted).has(socket) { self == old self }
   claim every other: Channel {
     @cause(other)
       == if other == channel {
@@ -313,32 +358,62 @@ pub fn Board.report_short(edit self, socket: Socket) -> SocketSet {
     @is_usable(other) == ((old self).is_usable(other) and other.channel() != channel)
   }
 
-  if @cause(socket.channel()) is none { @causes[Int(socket.channel())] = socket }
-  @shorted = @shorted.including(socket)
+  proof sockets.counts_with_and_without(@shorted, socket)
+  if not @shorted.has(socket) {
+    @shorted = @shorted.including(socket)
+    @ranks[Int(socket)] = Rank(@shorted.in_channel(socket.channel()).size())
+  }
+
   @occupied.in_channel(socket.channel())
 }
 
-// Clears all of a channel's shorts. Its sockets that are masked, failed or occupied stay that way.
-pub fn Board.clear_short(edit self, channel: Channel) {
-  claim @shorted == (old @shorted).difference(SocketSet.of_channel(channel))
-  claim @differs_only_in_shorts(old self)
+// Records that one socket's short has been repaired. Its channel stays down until its last short is
+// cleared, and even then its sockets that are masked, failed or occupied stay that way.
+pub fn Board.clear_short(edit self, socket: Socket) {
+  spec channel = socket.channel()
+
+  claim @shorted == (old @shorted).excluding(socket) and @differs_only_in_shorts(old self)
+  claim if not (old @shorted).has(socket) { self == old self }
   claim every other: Channel {
-    @cause(other) == if other == channel { none } else { (old self).cause(other) }
+    if other != channel { @cause(other) == (old self).cause(other) }
   }
 
-  claim every socket: Socket {
-    @is_usable(socket)
-      == if socket.channel() == channel {
-        not (old @occupied).has(socket)
-          and not (old @failed).has(socket)
-          and not (old @masked).has(socket)
+  claim every other: Socket {
+    @is_usable(other)
+      == if other.channel() == channel and not @shorted.touches(channel) {
+        not (old @occupied).has(other)
+          and not (old @failed).has(other)
+          and not (old @masked).has(other)
       } else {
-        (old self).is_usable(socket)
+        (old self).is_usable(other)
       }
   }
 
-  @causes[Int(channel)] = none
-  @shorted = @shorted.difference(SocketSet.of_channel(channel))
+  proof sockets.counts_with_and_without(@shorted, socket)
+  if not @shorted.has(socket) { return }
+
+  cleared = @ranks[Int(socket)]
+  first = Int(socket.channel()) * sockets_per_channel
+  for number in first..first + sockets_per_channel {
+    invariant every at in 0..socket_count {
+      @ranks[at] == (old @ranks)[at] - Int(first <= at < number and (old @ranks)[at] > cleared)
+    }
+
+    if @ranks[number] > cleared { @ranks[number] -= 1 }
+  }
+
+  @ranks[Int(socket)] = 0
+  @shorted = @shorted.excluding(socket)
+
+  // Each rank from the cleared one up is now held by the short that had the next.
+  prove every rank in 1..=@shorted.count_in(channel) {
+    any other: Socket { other.channel() == channel and @ranks[Int(other)] == rank }
+  } by {
+    spec was = if rank < cleared { rank } else { rank + 1 }
+    prove any other: Socket {
+      other.channel() == channel and (old @ranks)[Int(other)] == was
+    }
+  }
 }
 
 // The rule for where a part may go, stated for one socket. It's only for claims.
@@ -347,6 +422,11 @@ pub spec fn Board.is_usable(self, socket: Socket) -> Bool {
     and not @failed.has(socket)
     and not @masked.has(socket)
     and not @shorted.touches(socket.channel())
+}
+
+// Whether two shorts of one channel are both on the record, and were reported in this order.
+pub spec fn Board.shorted_before(self, earlier: Socket, later: Socket) -> Bool {
+  earlier.channel() == later.channel() and 0 < @ranks[Int(earlier)] < @ranks[Int(later)]
 }
 
 spec fn Board.differs_only_in_shorts(self, other: Board) -> Bool {

@@ -102,11 +102,13 @@ test "a masked or failed socket's short still takes its channel down" {
   expect board.down() == SocketSet.of_channel(1) and board.usable().size() == 120
 }
 
-test "the first short stays the cause until the channel is cleared" {
+test "the first short stays the cause until it's cleared" {
   var board = Board.new()
   for socket in [Socket(13), 10, 15, 13] { _ = board.report_short(socket) }
   expect board.cause(1) == 13 and board.shorted.list() == [10, 13, 15]
-  board.clear_short(1)
+  for socket in [Socket(10), 15] { board.clear_short(socket) }
+  expect board.cause(1) == 13
+  board.clear_short(13)
   expect board == Board.new()
   _ = board.report_short(10)
   expect board.cause(1) == 10
@@ -117,15 +119,58 @@ test "no part goes into a channel while its second short is unrepaired" {
   _ = board.report_short(3)
   _ = board.report_short(5)
   repaired = board.cause(0) else panic("channel 0 has a short")
-  board.clear_short(repaired.channel())
+  board.clear_short(repaired)
   expect board.place(8).list() == [8, 9, 10, 11, 12, 13, 14, 15]
+}
+
+test "the cause is the earliest short that's left" {
+  var board = Board.new()
+  for socket in [Socket(5), 6, 3, 5] { _ = board.report_short(socket) }
+  expect board.cause(0) == 5
+  board.clear_short(5)
+  expect "{board.counts(0)}"
+    == "channel 0: 0 occupied, 0 failed, 0 masked, 2 shorted, 0 usable (down since socket 6 shorted)"
+  expect board.place(8) == SocketSet.of_channel(1)
+
+  _ = board.report_short(5)
+  board.clear_short(6)
+  expect board.cause(0) == 3
+  board.clear_short(3)
+  expect board.cause(0) == 5
+  board.clear_short(5)
+  expect board.cause(0) is none
+  expect board.place(8) == SocketSet.of_channel(0)
+}
+
+test "a board with all 128 sockets shorted names each in its turn" {
+  order = List.filled_by(128, step => Socket(step * 37 % 128))
+  var board = Board.new()
+  for socket in order { _ = board.report_short(socket) }
+  for socket in order {
+    expect board.cause(socket.channel()) == socket
+    expect board.usable().in_channel(socket.channel()).is_empty()
+    board.clear_short(socket)
+  }
+
+  expect board == Board.new()
+}
+
+test "only the order of shorts within a channel counts" {
+  expect with_shorts([120, 3]) == with_shorts([3, 120])
+  expect with_shorts([5, 6, 3]) != with_shorts([5, 3, 6])
+}
+
+fn with_shorts(shorts: [Socket]) -> Board {
+  var board = Board.new()
+  for socket in shorts { _ = board.report_short(socket) }
+  board
 }
 
 test "a short names the parts in its channel, and no later lot lands on them" {
   var board = Board.new()
   _ = board.place(11)
   expect board.report_short(9).list() == [8, 9, 10]
-  board.clear_short(1)
+  board.clear_short(9)
   expect board.place(1).list() == [11]
 }
 
@@ -136,17 +181,24 @@ test "clearing a short restores only the sockets that nothing else disables" {
   _ = board.report_short(72)
   _ = board.report_failure(71)
   before = board.usable()
-  board.clear_short(8)
+  board.clear_short(66)
   expect board.usable().difference(before).list() == [65, 66, 67, 68, 69, 70]
   expect board.cause(8) is none and board.cause(9) == 72
 }
 
-test "clearing a channel that has no short changes nothing" {
+test "clearing a socket that has no short changes nothing" {
   var board = Board.new()
-  _ = board.report_short(3)
+  board.mask(9)
+  _ = board.report_failure(10)
+  for socket in [Socket(9), 12] { _ = board.report_short(socket) }
   before = board
-  board.clear_short(3)
+  board.clear_short(each(Socket(1), 13))
   expect board == before
+
+  board.clear_short(12)
+  expect board.cause(1) == 9
+  board.clear_short(9)
+  expect board.usable().in_channel(1).list() == [8, 11, 12, 13, 14, 15]
 }
 
 test "the report has a line of counts for each channel" {

@@ -10,7 +10,7 @@ pub type Change =
   | report_failure(Socket)
   | clear_failure(Socket)
   | report_short(Socket)
-  | clear_short(Channel)
+  | clear_short(Socket)
   | place(Size)
   | unload(SocketSet)
 
@@ -23,7 +23,7 @@ pub fn make_any_change(edit board: Board, change: Change) {
     :report_failure(socket) => _ = board.report_failure(socket)
     :clear_failure(socket) => board.clear_failure(socket)
     :report_short(socket) => _ = board.report_short(socket)
-    :clear_short(channel) => board.clear_short(channel)
+    :clear_short(socket) => board.clear_short(socket)
     :place(count) => _ = board.place(count)
     :unload(chosen) => _ = board.unload(chosen)
   }

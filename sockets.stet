@@ -70,12 +70,14 @@ pub fn SocketSet.is_empty(self) -> Bool {
 
 pub fn SocketSet.including(self, socket: Socket) -> SocketSet {
   claim every other: Socket { result.has(other) == (@has(other) or other == socket) }
+  claim if @has(socket) { result == self } by { equal_if_same_sockets(result, self) }
 
   @union(SocketSet.only(socket))
 }
 
 pub fn SocketSet.excluding(self, socket: Socket) -> SocketSet {
   claim every other: Socket { result.has(other) == (@has(other) and other != socket) }
+  claim if not @has(socket) { result == self } by { equal_if_same_sockets(result, self) }
 
   @difference(SocketSet.only(socket))
 }
@@ -233,6 +235,15 @@ spec fn SocketSet.count_between(self, first: Int, end: Int) -> Int {
   }
 }
 
+proof fn equal_if_same_sockets(a: SocketSet, b: SocketSet) {
+  require every socket: Socket { a.has(socket) == b.has(socket) }
+
+  claim a == b
+
+  prove a.difference(b).is_empty()
+  prove b.difference(a).is_empty()
+}
+
 // Counting a mask's bits gives the same answer as counting its sockets.
 proof fn ones_are_sockets(set: SocketSet, end: Int) {
   require 0 <= end <= socket_count
@@ -274,6 +285,35 @@ pub proof fn sizes_add_up(a: SocketSet, b: SocketSet) {
 
   ones_add_up(a.bits.low, b.bits.low)
   ones_add_up(a.bits.high, b.bits.high)
+}
+
+// Adding or removing a socket changes its own channel's count by one at most, and no other's.
+pub proof fn counts_with_and_without(set: SocketSet, socket: Socket) {
+  claim every channel: Channel {
+    set.including(socket).count_in(channel)
+      == set.count_in(channel) + Int(socket.channel() == channel and not set.has(socket))
+  } by {
+    one_more_socket(set, socket, 8 * Int(channel), 8 * Int(channel) + 8)
+  }
+
+  claim every channel: Channel {
+    set.excluding(socket).count_in(channel)
+      == set.count_in(channel) - Int(socket.channel() == channel and set.has(socket))
+  } by {
+    one_more_socket(set, socket, 8 * Int(channel), 8 * Int(channel) + 8)
+  }
+}
+
+proof fn one_more_socket(set: SocketSet, socket: Socket, first: Int, end: Int) {
+  require 0 <= first <= end <= socket_count
+  decreases end
+
+  claim set.including(socket).count_between(first, end)
+    == set.count_between(first, end) + Int(first <= Int(socket) < end and not set.has(socket))
+  claim set.excluding(socket).count_between(first, end)
+    == set.count_between(first, end) - Int(first <= Int(socket) < end and set.has(socket))
+
+  if first < end { one_more_socket(set, socket, first, end - 1) }
 }
 
 // Counting up through one channel's part of a set finds nothing before or after its eight sockets.

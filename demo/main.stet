@@ -15,7 +15,7 @@ fn main() {
   _ = board.unload(board.occupied)
   _ = board.place(120) catch e { Console.print("{e}") }
 
-  board.clear_short(1)
+  board.clear_short(10)
   next_lot = board.place(120)
   Console.print("loaded {next_lot.size()} parts after clearing the short")
 }

@@ -32,14 +32,16 @@ refused() {
 }
 
 # A socket and a channel can't be passed for each other.
-accepted 'board.clear_short(burnin.Socket(9).channel())'
-refused type-mismatch 'board.clear_short(burnin.Socket(9))'
+accepted 'board.clear_short(burnin.Socket(9)); _ = board.cause(burnin.Socket(9).channel())'
+refused type-mismatch '_ = board.cause(burnin.Socket(9))'
+refused type-mismatch 'board.clear_short(burnin.Channel(1))'
 refused type-mismatch 'board.mask(burnin.Channel(1))'
 
 # Nothing that's out of range gets in.
-accepted 'board.mask(127); board.clear_short(15); _ = board.place(0)'
+accepted 'board.mask(127); board.clear_short(127); _ = board.cause(15); _ = board.place(0)'
 refused literal-range 'board.mask(128)'
-refused literal-range 'board.clear_short(16)'
+refused literal-range 'board.clear_short(128)'
+refused literal-range '_ = board.cause(16)'
 refused literal-range '_ = board.place(-1)'
 
 # A caller can read a board's record, but only its methods can change it.
@@ -47,5 +49,5 @@ for field in occupied failed masked shorted; do
   accepted "Console.print(\"{board.$field}\")"
   refused private-field "board.$field = burnin.SocketSet.only(1)"
 done
-refused private-field 'board.causes[0] = none'
+refused private-field 'board.ranks[0] = 0'
 refused private-field 'board = burnin.Board { ..board, masked: burnin.SocketSet.only(1) }'

@@ -66,8 +66,8 @@ fn act(edit board: Board, edit model: Model, action: Action, number: Int) {
       model.shorts.push_unique(number)
     }
     :clear_short => {
-      board.clear_short(Channel(number / 8))
-      model.shorts.retain(other => other / 8 != number / 8)
+      board.clear_short(socket)
+      model.shorts.retain(other => other != number)
     }
     :unload(others) => {
       chosen = others + [socket]
@@ -115,5 +115,20 @@ test "a board agrees with the model after every step" (steps: List<(Action, Targ
 
     act(edit board, edit model, action, number)
     expect_same(board, model)
+  }
+}
+
+// The runs above seldom pile shorts up, so these keep to the shorts of one channel.
+test "a channel's shorts agree with the model" (channel: Channel, steps: List<(Bool, Offset)>) {
+  var board = Board.new(), model = Model {}
+  for (is_reported, offset) in steps {
+    action: Action = if is_reported { :report_short } else { :clear_short }
+    act(edit board, edit model, action, Int(channel) * 8 + offset)
+    expect_same(board, model)
+
+    // The shorts that were cleared leave no trace.
+    var rebuilt = Board.new()
+    for number in model.shorts { _ = rebuilt.report_short(Socket(number)) }
+    expect board == rebuilt
   }
 }
