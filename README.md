@@ -40,10 +40,11 @@ demo/main.stet follows a board through a whole run. A `Board` is a plain value i
 | `unload(sockets)` | Takes the parts out of a set of sockets, and returns those that held one. Pass `board.occupied` to take out every part that's on the record. |
 | `report_failure(socket)` | Marks a socket as failed. Returns true if it held a part, which is now off the record and has to be pulled. |
 | `clear_failure(socket)` | Records that a failed socket has been repaired. |
-| `report_short(socket)` | Takes the socket's channel down, and returns the channel's occupied sockets. They stay occupied until they're unloaded. |
+| `report_short(socket)` | Takes the socket's channel down, and returns the channel's occupied sockets. They join `suspect`, and stay occupied until they're unloaded. |
 | `clear_short(socket)` | Clears that socket's short alone. Its channel stays down until its last short is cleared, and sockets that are masked, failed or occupied stay that way. |
 | `cause(channel)` | Returns the earliest reported of the channel's shorts that are still on the record, or none if the channel is up. `shorted.in_channel(channel)` has them all. |
 | `counts(channel)`, `report()` | Returns one channel's counts, or all sixteen. Each prints as a line for the log. |
+| `suspect` | The `SocketSet` of occupied sockets whose parts sat through a short, so check it before you unload. A socket leaves it when it's unloaded or fails, and not when the short is cleared. |
 | `occupied`, `failed`, `masked`, `shorted`, `down()`, `usable()` | Each is a `SocketSet`. `down()` is every socket of the channels that have a short, and `usable()` is those that could take a part now. |
 
 `Socket` and `Channel` are different types, so one can't be passed for the other, and `socket.channel()` gives a socket's channel. A literal works for either, so `cause(9)` asks about channel 9, and not socket 9's channel. For a number from outside, `Socket.of(n)`, `Channel.of(n)` and, for a count, `Size.of(n)` return none if it's out of range.
@@ -57,9 +58,10 @@ These hold for every board and every call:
 - Asking for n parts when at least n sockets are usable places exactly n, in the lowest of them. Asking for more changes nothing, and reports how many are free.
 - A short takes down its own channel and no other. The channel's cause is the earliest reported of the shorts that it still has, and repeating a short changes nothing.
 - Clearing a short takes just that one off the record, and changes nothing if the socket has none. The channel stays down until its last short is cleared, which restores exactly those of its sockets that aren't masked, failed or occupied. The other channels are left alone.
+- A socket is suspect exactly when it's occupied by a part that was there when a short was reported in its channel.
 - A part stays on the record until it's unloaded or its own socket fails.
 - Masking is refused exactly when the socket holds a part. The refusal names that socket, and changes nothing.
-- The report has all sixteen channels, in order. Each has its cause, and the number of its eight sockets that are occupied, failed, masked, shorted and usable. Its log line shows each number beside its own label.
+- The report has all sixteen channels, in order. Each has its cause, and the number of its eight sockets that are occupied, failed, masked, shorted, usable and suspect. Its log line shows each number beside its own label, and leaves out a suspect count of 0.
 - The report's occupied counts add up to the parts on the board, and its usable counts to the largest lot that fits. A channel with a short always shows a cause, and no usable sockets.
 - A set's `list()` has each of its sockets once, in rising order.
 - Every call ends, and nothing in the package can panic. Each of the board's calls takes any board, and any argument of the right type.

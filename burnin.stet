@@ -22,6 +22,8 @@ pub type Board {
   pub readonly failed: SocketSet,
   pub readonly masked: SocketSet,
   pub readonly shorted: SocketSet,
+  // The occupied sockets whose parts sat through a short, even one that has since been cleared.
+  pub readonly suspect: SocketSet,
   // One for each socket. Lists would be simpler, but a Board would stop being a plain value.
   ranks: [Rank; socket_count],
 }
@@ -29,6 +31,8 @@ pub type Board {
   claim every socket: Socket {
     if @occupied.has(socket) { not @failed.has(socket) and not @masked.has(socket) }
   }
+
+  claim @occupied.has_all(@suspect)
 
   // A channel's shorts are ranked from 1 with no ties or gaps, so boards whose shorts are in the
   // same order are equal, however they got there.
@@ -73,6 +77,17 @@ pub type Board {
   claim every method except [unmask] { @masked.has_all(old @masked) }
   claim every method except [clear_failure] { @failed.has_all(old @failed) }
   claim every method except [clear_short] { @shorted.has_all(old @shorted) }
+
+  // A part becomes suspect when its channel gets a short, and stays so for as long as its socket is
+  // occupied. No other part is suspect.
+  claim every method {
+    every socket: Socket {
+      @suspect.has(socket)
+        == (@occupied.has(socket)
+          and ((old @suspect).has(socket)
+            or @shorted.difference(old @shorted).touches(socket.channel())))
+    }
+  }
 
   // Each short needs its own repair, so no call takes two of them off the record.
   claim every method {
@@ -135,6 +150,7 @@ pub data ChannelCounts {
   masked: Size,
   shorted: Size,
   usable: Size,
+  suspect: Size,
   cause: Socket?,
 }
 
@@ -143,6 +159,7 @@ ChannelCounts is Shown {
     // The lab keeps this line, so each number has to be beside its own label.
     spec numbers = "channel {@channel}: {@occupied} occupied, {@failed} failed, {@masked} masked, "
       + "{@shorted} shorted, {@usable} usable"
+      + (if @suspect == 0 { "" } else { ", {@suspect} suspect" })
 
     claim if @cause is some(socket) {
       result == numbers + " (down since socket {socket} shorted)"
@@ -151,8 +168,9 @@ ChannelCounts is Shown {
     }
 
     counts = "{@occupied} occupied, {@failed} failed, {@masked} masked, {@shorted} shorted, {@usable} usable"
+    suspect = if @suspect > 0 { ", {@suspect} suspect" } else { "" }
     status = if @cause is some(socket) { " (down since socket {socket} shorted)" } else { "" }
-    "channel {@channel}: {counts}{status}"
+    "channel {@channel}: {counts}{suspect}{status}"
   }
 }
 
@@ -166,6 +184,7 @@ pub fn Board.new() -> Board {
     failed: nothing,
     masked: nothing,
     shorted: nothing,
+    suspect: nothing,
     ranks: [0; socket_count],
   }
 }
@@ -208,6 +227,7 @@ pub fn Board.counts(self, channel: Channel) -> ChannelCounts {
   claim result.masked == @masked.count_in(channel)
   claim result.shorted == @shorted.count_in(channel)
   claim result.usable == @usable().count_in(channel)
+  claim result.suspect == @suspect.count_in(channel)
 
   // The log never offers a socket of a channel that's down, and never shows a short without its
   // cause.
@@ -221,6 +241,7 @@ pub fn Board.counts(self, channel: Channel) -> ChannelCounts {
     masked: @masked.in_channel(channel).size(),
     shorted: @shorted.in_channel(channel).size(),
     usable: @usable().in_channel(channel).size(),
+    suspect: @suspect.in_channel(channel).size(),
     cause: @cause(channel),
   }
 }
@@ -288,10 +309,15 @@ pub fn Board.place(edit self, count: Size) -> SocketSet fails NotEnoughSockets {
 // Takes the parts out of these sockets, and returns the sockets that held one.
 pub fn Board.unload(edit self, chosen: SocketSet) -> SocketSet {
   claim result == (old @occupied).intersection(chosen)
-  claim self == Board { ..old self, occupied: (old @occupied).difference(chosen) }
+  claim self == Board {
+    ..old self,
+    occupied: (old @occupied).difference(chosen),
+    suspect: (old @suspect).difference(chosen),
+  }
 
   emptied = @occupied.intersection(chosen)
   @occupied = @occupied.difference(chosen)
+  @suspect = @suspect.difference(chosen)
   emptied
 }
 
@@ -322,10 +348,12 @@ pub fn Board.report_failure(edit self, socket: Socket) -> Bool {
     ..old self,
     occupied: (old @occupied).excluding(socket),
     failed: (old @failed).including(socket),
+    suspect: (old @suspect).excluding(socket),
   }
 
   held_part = @occupied.has(socket)
   @occupied = @occupied.excluding(socket)
+  @suspect = @suspect.excluding(socket)
   @failed = @failed.including(socket)
   held_part
 }
@@ -338,12 +366,19 @@ pub fn Board.clear_failure(edit self, socket: Socket) {
 }
 
 // Records a short, which takes down the socket's whole channel. Returns the channel's sockets that
-// hold parts, whose burn-in can no longer be trusted. They stay occupied until they're unloaded.
+// hold parts, whose burn-in can no longer be trusted. They become suspect, and stay occupied until
+// they're unloaded.
 pub fn Board.report_short(edit self, socket: Socket) -> SocketSet {
   spec channel = socket.channel()
 
   claim result == @occupied.in_channel(channel)
-  claim @shorted == (old @shorted).including(socket) and @differs_only_in_shorts(old self)
+  claim self == Board {
+    ..old self,
+    shorted: (old @shorted).including(socket),
+    ranks: @ranks,
+    suspect: @suspect,
+  }
+
   claim if (old @shorted).has(socket) { self == old self }
   claim every other: Channel {
     @cause(other)
@@ -362,6 +397,7 @@ pub fn Board.report_short(edit self, socket: Socket) -> SocketSet {
   if not @shorted.has(socket) {
     @shorted = @shorted.including(socket)
     @ranks[Int(socket)] = Rank(@shorted.in_channel(socket.channel()).size())
+    @suspect = @suspect.union(@occupied.in_channel(socket.channel()))
   }
 
   @occupied.in_channel(socket.channel())
@@ -372,7 +408,7 @@ pub fn Board.report_short(edit self, socket: Socket) -> SocketSet {
 pub fn Board.clear_short(edit self, socket: Socket) {
   spec channel = socket.channel()
 
-  claim @shorted == (old @shorted).excluding(socket) and @differs_only_in_shorts(old self)
+  claim self == Board { ..old self, shorted: (old @shorted).excluding(socket), ranks: @ranks }
   claim if not (old @shorted).has(socket) { self == old self }
   claim every other: Channel {
     if other != channel { @cause(other) == (old self).cause(other) }
@@ -427,8 +463,4 @@ pub spec fn Board.is_usable(self, socket: Socket) -> Bool {
 // Whether two shorts of one channel are both on the record, and were reported in this order.
 pub spec fn Board.shorted_before(self, earlier: Socket, later: Socket) -> Bool {
   earlier.channel() == later.channel() and 0 < @ranks[Int(earlier)] < @ranks[Int(later)]
-}
-
-spec fn Board.differs_only_in_shorts(self, other: Board) -> Bool {
-  @occupied == other.occupied and @failed == other.failed and @masked == other.masked
 }

@@ -174,6 +174,26 @@ test "a short names the parts in its channel, and no later lot lands on them" {
   expect board.place(1).list() == [11]
 }
 
+test "a part that sat through a short is suspect until it's unloaded, and a later one isn't" {
+  var board = Board.new()
+  _ = board.place(10)
+  expect board.report_short(9).list() == [8, 9]
+  board.clear_short(9)
+  expect board.suspect.list() == [8, 9]
+  expect "{board.counts(1)}"
+    == "channel 1: 2 occupied, 0 failed, 0 masked, 0 shorted, 6 usable, 2 suspect"
+
+  expect board.place(2).list() == [10, 11]
+  expect board.suspect.list() == [8, 9]
+  _ = board.unload(SocketSet.only(8))
+  expect board.place(1).list() == [8]
+  expect board.suspect.list() == [9]
+
+  // The same socket shorts again, and the later parts sit through that.
+  _ = board.report_short(9)
+  expect board.suspect.list() == [8, 9, 10, 11]
+}
+
 test "clearing a short restores only the sockets that nothing else disables" {
   var board = Board.new()
   board.mask(64)
@@ -212,7 +232,7 @@ test "the report has a line of counts for each channel" {
   expect lines.size == 16
   expect lines[0] == "channel 0: 4 occupied, 2 failed, 3 masked, 0 shorted, 0 usable"
   expect lines[1]
-    == "channel 1: 3 occupied, 1 failed, 0 masked, 2 shorted, 0 usable (down since socket 14 shorted)"
+    == "channel 1: 3 occupied, 1 failed, 0 masked, 2 shorted, 0 usable, 3 suspect (down since socket 14 shorted)"
   expect lines[2] == "channel 2: 0 occupied, 0 failed, 0 masked, 0 shorted, 8 usable"
   expect lines[15] == "channel 15: 0 occupied, 0 failed, 1 masked, 0 shorted, 7 usable"
 }
@@ -234,6 +254,7 @@ test "each channel's counts are its own, and none is given as another" {
     masked: 3,
     shorted: 4,
     usable: 0,
+    suspect: 1,
     cause: sockets[7],
   }
 

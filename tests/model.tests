@@ -7,6 +7,7 @@ type Model {
   failed: List<Int> = [],
   masked: List<Int> = [],
   shorts: List<Int> = [],
+  suspect: List<Int> = [],
 }
 
 fn Model.usable(self) -> List<Int> {
@@ -54,6 +55,7 @@ fn act(edit board: Board, edit model: Model, action: Action, number: Int) {
     :report_failure => {
       expect board.report_failure(socket) == model.occupied.has(number)
       model.occupied.retain(other => other != number)
+      model.suspect.retain(other => other != number)
       model.failed.push_unique(number)
     }
     :clear_failure => {
@@ -64,6 +66,7 @@ fn act(edit board: Board, edit model: Model, action: Action, number: Int) {
       expect numbers(board.report_short(socket))
         == within_channel(model.occupied, number / 8).sorted()
       model.shorts.push_unique(number)
+      for part in within_channel(model.occupied, number / 8) { model.suspect.push_unique(part) }
     }
     :clear_short => {
       board.clear_short(socket)
@@ -74,6 +77,7 @@ fn act(edit board: Board, edit model: Model, action: Action, number: Int) {
       emptied = model.occupied.filter(other => chosen.has(Socket(other)))
       expect numbers(board.unload(SocketSet.of(chosen))) == emptied.sorted()
       model.occupied.retain(other => not emptied.has(other))
+      model.suspect.retain(other => not emptied.has(other))
     }
     :place(count) => {
       usable = model.usable()
@@ -93,6 +97,7 @@ fn expect_same(board: Board, model: Model) {
   expect numbers(board.failed) == model.failed.sorted()
   expect numbers(board.masked) == model.masked.sorted()
   expect numbers(board.shorted) == model.shorts.sorted()
+  expect numbers(board.suspect) == model.suspect.sorted()
   expect numbers(board.usable()) == usable
   expect board.report() == List.filled_by(16, channel => ChannelCounts {
     channel: Channel(channel),
@@ -101,6 +106,7 @@ fn expect_same(board: Board, model: Model) {
     masked: within_channel(model.masked, channel).size,
     shorted: within_channel(model.shorts, channel).size,
     usable: within_channel(usable, channel).size,
+    suspect: within_channel(model.suspect, channel).size,
     cause: within_channel(model.shorts, channel).first().map(number => Socket(number)),
   })
 }
