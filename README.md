@@ -34,18 +34,26 @@ demo/main.stet follows a board through a whole run. A `Board` is a plain value i
 
 | Call | What it does |
 |-|-|
-| `mask(socket)`, `unmask(socket)` | Takes a socket out of use for maintenance, or puts it back. Masking fails with `SocketOccupied` if the socket holds a part. |
+| `mask(socket)`, `unmask(socket)` | Takes a socket out of use for maintenance, or puts it back. Masking fails with `SocketOccupied` if the socket is occupied. One that's in `to_pull` can be masked. |
 | `place(count)` | Fills the usable sockets with the lowest numbers, and returns them. If there are too few, it places nothing and fails with `NotEnoughSockets { wanted, free }`. |
 | `plan(count)` | Gives the answer that `place` would, and changes nothing. |
-| `unload(sockets)` | Takes the parts out of a set of sockets, and returns those that held one. Pass `board.occupied` to take out every part that's on the record. |
-| `report_failure(socket)` | Marks a socket as failed. Returns true if it held a part, which is now off the record and has to be pulled. |
-| `clear_failure(socket)` | Records that a failed socket has been repaired. |
+| `unload(sockets)` | Takes the parts out of a set of sockets, and returns those that held one, whether they were in `occupied` or in `to_pull`. |
+| `report_failure(socket)` | Marks a socket as failed. Returns true if it was occupied, and then it moves from `occupied` to `to_pull`. |
+| `clear_failure(socket)` | Records that a failed socket has been repaired. While the socket is in `to_pull`, it changes nothing and fails with `PartNotPulled { socket }`. |
 | `report_short(socket)` | Takes the socket's channel down, and returns the channel's occupied sockets. They join `suspect`, and stay occupied until they're unloaded. |
 | `clear_short(socket)` | Clears that socket's short alone. Its channel stays down until its last short is cleared, and sockets that are masked, failed or occupied stay that way. |
 | `cause(channel)` | Returns the earliest reported of the channel's shorts that are still on the record, or none if the channel is up. `shorted.in_channel(channel)` has them all. |
 | `counts(channel)`, `report()` | Returns one channel's counts, or all sixteen. Each prints as a line for the log. |
 | `suspect` | The `SocketSet` of occupied sockets whose parts sat through a short, so check it before you unload. A socket leaves it when it's unloaded or fails, and not when the short is cleared. |
+| `to_pull` | The `SocketSet` of failed sockets that still hold a part. Only `unload` takes a socket out of it. |
 | `occupied`, `failed`, `masked`, `shorted`, `down()`, `usable()` | Each is a `SocketSet`. `down()` is every socket of the channels that have a short, and `usable()` is those that could take a part now. |
+
+To empty a whole board, call `board.unload(board.occupied.union(board.to_pull))`. Unloading just `board.occupied` leaves the parts in failed sockets.
+
+A log line only shows its suspect parts and its parts to pull if it has any:
+
+    channel 0: 7 occupied, 1 failed, 0 masked, 1 shorted, 0 usable, 7 suspect, 1 to pull (down since socket 2 shorted)
+    channel 1: 0 occupied, 0 failed, 0 masked, 0 shorted, 8 usable
 
 `Socket` and `Channel` are different types, so one can't be passed for the other, and `socket.channel()` gives a socket's channel. A literal works for either, so `cause(9)` asks about channel 9, and not socket 9's channel. For a number from outside, `Socket.of(n)`, `Channel.of(n)` and, for a count, `Size.of(n)` return none if it's out of range.
 
@@ -53,16 +61,16 @@ Make a `SocketSet` with `SocketSet.of([3, 4])`, `only(socket)` or `of_channel(ch
 
 ## What's proved
 These hold for every board and every call:
-- A part is never placed in a socket that's masked, failed or already occupied, or anywhere in a channel that holds a shorted socket.
+- A part is never placed in a socket that's masked or failed or that already holds a part, or anywhere in a channel that holds a shorted socket.
 - No socket is both occupied and failed or masked.
 - Asking for n parts when at least n sockets are usable places exactly n, in the lowest of them. Asking for more changes nothing, and reports how many are free.
 - A short takes down its own channel and no other. The channel's cause is the earliest reported of the shorts that it still has, and repeating a short changes nothing.
 - Clearing a short takes just that one off the record, and changes nothing if the socket has none. The channel stays down until its last short is cleared, which restores exactly those of its sockets that aren't masked, failed or occupied. The other channels are left alone.
 - A socket is suspect exactly when it's occupied by a part that was there when a short was reported in its channel.
-- A part stays on the record until it's unloaded or its own socket fails.
-- Masking is refused exactly when the socket holds a part. The refusal names that socket, and changes nothing.
-- The report has all sixteen channels, in order. Each has its cause, and the number of its eight sockets that are occupied, failed, masked, shorted, usable and suspect. Its log line shows each number beside its own label, and leaves out a suspect count of 0.
-- The report's occupied counts add up to the parts on the board, and its usable counts to the largest lot that fits. A channel with a short always shows a cause, and no usable sockets.
+- Every part that's placed is in exactly one of `occupied` and `to_pull` until it's unloaded, and it only moves to `to_pull` when its own socket fails.
+- Masking is refused exactly when the socket is occupied, and clearing a failure exactly when it has a part to pull. Each refusal names that socket, and changes nothing.
+- The report has all sixteen channels, in order. Each has its cause, and the number of its eight sockets that are occupied, failed, masked, shorted, usable, suspect and to pull. Its log line shows each number beside its own label, and leaves out each of the last two if it's 0.
+- The report's occupied and to-pull counts add up to the parts on the board, and its usable counts to the largest lot that fits. A channel with a short always shows a cause, and no usable sockets.
 - A set's `list()` has each of its sockets once, in rising order.
 - Every call ends, and nothing in the package can panic. Each of the board's calls takes any board, and any argument of the right type.
 
@@ -77,7 +85,7 @@ A method that's added to `Board` later has to prove some of these too. Unless bu
 `Socket(n)`, `Channel(n)` and a count that's passed as an `Int` are checked in the caller's code, and panic there if they're out of range. Use `Socket.of(n)` and the like for a number from outside. The package itself has no checks left to run.
 
 ## What's only tested
-- The wording of the two failures, and the demo's output, are tested by examples. A printed set is tested at every size.
+- The wording of the three failures, and the demo's output, are tested by examples. A printed set is tested at every size.
 - That two boards with the same shorts in the same order are equal, however they got there, is tested on generated runs.
 - test/misuse.sh checks that the compiler refuses a socket in place of a channel or the reverse, a literal that's out of range, and a caller's write to a board's fields.
 

@@ -24,6 +24,8 @@ pub type Board {
   pub readonly shorted: SocketSet,
   // The occupied sockets whose parts sat through a short, even one that has since been cleared.
   pub readonly suspect: SocketSet,
+  // The failed sockets that still hold a part.
+  pub readonly to_pull: SocketSet,
   // One for each socket. Lists would be simpler, but a Board would stop being a plain value.
   ranks: [Rank; socket_count],
 }
@@ -33,6 +35,9 @@ pub type Board {
   }
 
   claim @occupied.has_all(@suspect)
+
+  // A socket stays failed while it has a part to pull, which keeps later lots off that part.
+  claim @failed.has_all(@to_pull)
 
   // A channel's shorts are ranked from 1 with no ties or gaps, so boards whose shorts are in the
   // same order are equal, however they got there.
@@ -74,9 +79,14 @@ pub type Board {
   // A part, a mask, a failure or a short leaves the record only by a call that's meant to remove
   // it.
   claim every method except [unload, report_failure] { @occupied.has_all(old @occupied) }
+  claim every method except [unload] { @to_pull.has_all(old @to_pull) }
   claim every method except [unmask] { @masked.has_all(old @masked) }
   claim every method except [clear_failure] { @failed.has_all(old @failed) }
   claim every method except [clear_short] { @shorted.has_all(old @shorted) }
+
+  // Only unloading loses a part, and a part to pull is always one that was placed.
+  claim every method except [unload] { @occupied.union(@to_pull).has_all(old @occupied) }
+  claim every method { (old @occupied).union(old @to_pull).has_all(@to_pull) }
 
   // A part becomes suspect when its channel gets a short, and stays so for as long as its socket is
   // occupied. No other part is suspect.
@@ -133,6 +143,14 @@ SocketOccupied is Shown {
   }
 }
 
+pub data PartNotPulled { socket: Socket }
+
+PartNotPulled is Shown {
+  fn text(self) -> Text {
+    "socket {@socket} holds a part, so unload it before clearing its failure"
+  }
+}
+
 pub data NotEnoughSockets { wanted: Size, free: Size }
 
 NotEnoughSockets is Shown {
@@ -151,6 +169,7 @@ pub data ChannelCounts {
   shorted: Size,
   usable: Size,
   suspect: Size,
+  to_pull: Size,
   cause: Socket?,
 }
 
@@ -160,6 +179,7 @@ ChannelCounts is Shown {
     spec numbers = "channel {@channel}: {@occupied} occupied, {@failed} failed, {@masked} masked, "
       + "{@shorted} shorted, {@usable} usable"
       + (if @suspect == 0 { "" } else { ", {@suspect} suspect" })
+      + (if @to_pull == 0 { "" } else { ", {@to_pull} to pull" })
 
     claim if @cause is some(socket) {
       result == numbers + " (down since socket {socket} shorted)"
@@ -169,8 +189,9 @@ ChannelCounts is Shown {
 
     counts = "{@occupied} occupied, {@failed} failed, {@masked} masked, {@shorted} shorted, {@usable} usable"
     suspect = if @suspect > 0 { ", {@suspect} suspect" } else { "" }
+    to_pull = if @to_pull > 0 { ", {@to_pull} to pull" } else { "" }
     status = if @cause is some(socket) { " (down since socket {socket} shorted)" } else { "" }
-    "channel {@channel}: {counts}{suspect}{status}"
+    "channel {@channel}: {counts}{suspect}{to_pull}{status}"
   }
 }
 
@@ -185,6 +206,7 @@ pub fn Board.new() -> Board {
     masked: nothing,
     shorted: nothing,
     suspect: nothing,
+    to_pull: nothing,
     ranks: [0; socket_count],
   }
 }
@@ -228,6 +250,7 @@ pub fn Board.counts(self, channel: Channel) -> ChannelCounts {
   claim result.shorted == @shorted.count_in(channel)
   claim result.usable == @usable().count_in(channel)
   claim result.suspect == @suspect.count_in(channel)
+  claim result.to_pull == @to_pull.count_in(channel)
 
   // The log never offers a socket of a channel that's down, and never shows a short without its
   // cause.
@@ -242,6 +265,7 @@ pub fn Board.counts(self, channel: Channel) -> ChannelCounts {
     shorted: @shorted.in_channel(channel).size(),
     usable: @usable().in_channel(channel).size(),
     suspect: @suspect.in_channel(channel).size(),
+    to_pull: @to_pull.in_channel(channel).size(),
     cause: @cause(channel),
   }
 }
@@ -254,10 +278,12 @@ pub fn Board.report(self) -> List<ChannelCounts> {
   // The log loses no part and shows none twice, and a lot fits exactly when the log has room for
   // it.
   claim result.sum(counts => counts.occupied) == @occupied.size()
+  claim result.sum(counts => counts.to_pull) == @to_pull.size()
   claim result.sum(counts => counts.usable) == @usable().size()
 
   lines = List.filled_by(channel_count, number => @counts(Channel(number)))
   proof sockets.channels_add_up(@occupied, lines, counts => counts.occupied)
+  proof sockets.channels_add_up(@to_pull, lines, counts => counts.to_pull)
   proof sockets.channels_add_up(@usable(), lines, counts => counts.usable)
   lines
 }
@@ -306,22 +332,24 @@ pub fn Board.place(edit self, count: Size) -> SocketSet fails NotEnoughSockets {
   lot
 }
 
-// Takes the parts out of these sockets, and returns the sockets that held one.
+// Takes the parts out of these sockets, failed or not, and returns the sockets that held one.
 pub fn Board.unload(edit self, chosen: SocketSet) -> SocketSet {
-  claim result == (old @occupied).intersection(chosen)
+  claim result == (old @occupied).union(old @to_pull).intersection(chosen)
   claim self == Board {
     ..old self,
     occupied: (old @occupied).difference(chosen),
     suspect: (old @suspect).difference(chosen),
+    to_pull: (old @to_pull).difference(chosen),
   }
 
-  emptied = @occupied.intersection(chosen)
+  emptied = @occupied.union(@to_pull).intersection(chosen)
   @occupied = @occupied.difference(chosen)
   @suspect = @suspect.difference(chosen)
+  @to_pull = @to_pull.difference(chosen)
   emptied
 }
 
-// Takes an empty socket out of use for maintenance.
+// Takes a socket that isn't occupied out of use for maintenance.
 pub fn Board.mask(edit self, socket: Socket) fails SocketOccupied {
   claim fails == (old @occupied).has(socket)
   claim if fails SocketOccupied { socket: named } { named == socket }
@@ -340,8 +368,8 @@ pub fn Board.unmask(edit self, socket: Socket) {
   @masked = @masked.excluding(socket)
 }
 
-// Records that a socket has failed. Returns true if it held a part, which is now off the record and
-// has to be pulled from the board.
+// Records that a socket has failed. Returns true if it was occupied, and then it's in `to_pull`
+// until it's unloaded.
 pub fn Board.report_failure(edit self, socket: Socket) -> Bool {
   claim result == (old @occupied).has(socket)
   claim self == Board {
@@ -349,19 +377,27 @@ pub fn Board.report_failure(edit self, socket: Socket) -> Bool {
     occupied: (old @occupied).excluding(socket),
     failed: (old @failed).including(socket),
     suspect: (old @suspect).excluding(socket),
+    to_pull: if result { (old @to_pull).including(socket) } else { old @to_pull },
   }
 
   held_part = @occupied.has(socket)
+  if held_part { @to_pull = @to_pull.including(socket) }
   @occupied = @occupied.excluding(socket)
   @suspect = @suspect.excluding(socket)
   @failed = @failed.including(socket)
   held_part
 }
 
-// Records that a failed socket has been repaired.
-pub fn Board.clear_failure(edit self, socket: Socket) {
-  claim self == Board { ..old self, failed: (old @failed).excluding(socket) }
+// Records that a failed socket has been repaired. Any part in it has to be unloaded first.
+pub fn Board.clear_failure(edit self, socket: Socket) fails PartNotPulled {
+  claim fails == (old @to_pull).has(socket)
+  claim if fails PartNotPulled { socket: named } { named == socket }
+  claim if fails { self == old self }
+  claim if succeeds {
+    self == Board { ..old self, failed: (old @failed).excluding(socket) }
+  }
 
+  if @to_pull.has(socket) { fail PartNotPulled { socket } }
   @failed = @failed.excluding(socket)
 }
 
@@ -455,6 +491,7 @@ pub fn Board.clear_short(edit self, socket: Socket) {
 // The rule for where a part may go, stated for one socket. It's only for claims.
 pub spec fn Board.is_usable(self, socket: Socket) -> Bool {
   not @occupied.has(socket)
+    and not @to_pull.has(socket)
     and not @failed.has(socket)
     and not @masked.has(socket)
     and not @shorted.touches(socket.channel())

@@ -84,6 +84,49 @@ test "a socket that fails gives up its part, once" {
   expect board.occupied.list() == [0, 2] and board.failed.list() == [1]
 }
 
+test "a part in a failed socket is listed, and keeps the socket failed, until it's unloaded" {
+  var board = Board.new()
+  _ = board.place(8)
+  expect board.report_failure(4)
+  expect not board.report_failure(4)
+  expect board.to_pull.list() == [4]
+  expect "{board.counts(0)}"
+    == "channel 0: 7 occupied, 1 failed, 0 masked, 0 shorted, 0 usable, 1 to pull"
+
+  before = board
+  expect board.clear_failure(4) fails PartNotPulled { socket: 4 }
+  expect board == before
+
+  expect board.unload(SocketSet.of([3, 4])).list() == [3, 4]
+  board.clear_failure(4)
+  expect board.place(2).list() == [3, 4]
+}
+
+expect "{PartNotPulled { socket: 4 }}"
+  == "socket 4 holds a part, so unload it before clearing its failure"
+
+test "an empty socket that fails has no part to pull" {
+  var board = Board.new()
+  expect not board.report_failure(127)
+  expect board.to_pull.is_empty()
+  board.clear_failure(127)
+  expect board == Board.new()
+}
+
+test "a suspect part whose socket fails is only to be pulled, and unloading takes out both kinds" {
+  var board = Board.new()
+  _ = board.place(8)
+  _ = board.report_short(2)
+  _ = board.report_failure(4)
+  expect board.suspect.list() == [0, 1, 2, 3, 5, 6, 7] and board.to_pull.list() == [4]
+  expect "{board.counts(0)}"
+    == "channel 0: 7 occupied, 1 failed, 0 masked, 1 shorted, 0 usable, 7 suspect, 1 to pull (down since socket 2 shorted)"
+
+  board.mask(4)
+  expect board.unload(SocketSet.empty().complement()) == SocketSet.of_channel(0)
+  expect board.occupied.is_empty() and board.suspect.is_empty() and board.to_pull.is_empty()
+}
+
 test "any socket's short takes down its eight-socket channel, and is recorded as the cause" {
   number = each(0..128)
   var board = Board.new()
@@ -230,9 +273,9 @@ test "the report has a line of counts for each channel" {
 
   lines = board.report().map(counts => "{counts}")
   expect lines.size == 16
-  expect lines[0] == "channel 0: 4 occupied, 2 failed, 3 masked, 0 shorted, 0 usable"
+  expect lines[0] == "channel 0: 4 occupied, 2 failed, 3 masked, 0 shorted, 0 usable, 1 to pull"
   expect lines[1]
-    == "channel 1: 3 occupied, 1 failed, 0 masked, 2 shorted, 0 usable, 3 suspect (down since socket 14 shorted)"
+    == "channel 1: 3 occupied, 1 failed, 0 masked, 2 shorted, 0 usable, 3 suspect, 1 to pull (down since socket 14 shorted)"
   expect lines[2] == "channel 2: 0 occupied, 0 failed, 0 masked, 0 shorted, 8 usable"
   expect lines[15] == "channel 15: 0 occupied, 0 failed, 1 masked, 0 shorted, 7 usable"
 }
@@ -255,6 +298,7 @@ test "each channel's counts are its own, and none is given as another" {
     shorted: 4,
     usable: 0,
     suspect: 1,
+    to_pull: 0,
     cause: sockets[7],
   }
 

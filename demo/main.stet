@@ -12,7 +12,7 @@ fn main() {
   Console.print("socket 10 shorted, so don't trust the parts in {suspect}")
   for counts in board.report()[..3] { Console.print("{counts}") }
 
-  _ = board.unload(board.occupied)
+  _ = board.unload(board.occupied.union(board.to_pull))
   _ = board.place(120) catch e { Console.print("{e}") }
 
   board.clear_short(10)

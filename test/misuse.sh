@@ -45,7 +45,7 @@ refused literal-range '_ = board.cause(16)'
 refused literal-range '_ = board.place(-1)'
 
 # A caller can read a board's record, but only its methods can change it.
-for field in occupied failed masked shorted suspect; do
+for field in occupied failed masked shorted suspect to_pull; do
   accepted "Console.print(\"{board.$field}\")"
   refused private-field "board.$field = burnin.SocketSet.only(1)"
 done

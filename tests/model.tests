@@ -1,5 +1,7 @@
 // Compares a Board with a plain model that's written from the spec, and uses no masks.
-import burnin { Board, Channel, ChannelCounts, NotEnoughSockets, Socket, SocketOccupied, SocketSet }
+import burnin {
+  Board, Channel, ChannelCounts, NotEnoughSockets, PartNotPulled, Socket, SocketOccupied, SocketSet,
+}
 
 // Each list holds socket numbers. The shorts are in the order that they were first reported.
 type Model {
@@ -8,12 +10,14 @@ type Model {
   masked: List<Int> = [],
   shorts: List<Int> = [],
   suspect: List<Int> = [],
+  to_pull: List<Int> = [],
 }
 
 fn Model.usable(self) -> List<Int> {
   List.filled_by(128, socket => socket).filter(socket => {
     is_down = @shorts.any(short => short / 8 == socket / 8)
-    not (is_down or @occupied.has(socket) or @failed.has(socket) or @masked.has(socket))
+    holds_part = @occupied.has(socket) or @to_pull.has(socket)
+    not (is_down or holds_part or @failed.has(socket) or @masked.has(socket))
   })
 }
 
@@ -54,11 +58,14 @@ fn act(edit board: Board, edit model: Model, action: Action, number: Int) {
     }
     :report_failure => {
       expect board.report_failure(socket) == model.occupied.has(number)
+      if model.occupied.has(number) { model.to_pull.push(number) }
       model.occupied.retain(other => other != number)
       model.suspect.retain(other => other != number)
       model.failed.push_unique(number)
     }
-    :clear_failure => {
+    :clear_failure => if model.to_pull.has(number) {
+      expect board.clear_failure(socket) fails PartNotPulled { socket }
+    } else {
       board.clear_failure(socket)
       model.failed.retain(other => other != number)
     }
@@ -74,10 +81,11 @@ fn act(edit board: Board, edit model: Model, action: Action, number: Int) {
     }
     :unload(others) => {
       chosen = others + [socket]
-      emptied = model.occupied.filter(other => chosen.has(Socket(other)))
+      emptied = (model.occupied + model.to_pull).filter(other => chosen.has(Socket(other)))
       expect numbers(board.unload(SocketSet.of(chosen))) == emptied.sorted()
       model.occupied.retain(other => not emptied.has(other))
       model.suspect.retain(other => not emptied.has(other))
+      model.to_pull.retain(other => not emptied.has(other))
     }
     :place(count) => {
       usable = model.usable()
@@ -98,6 +106,7 @@ fn expect_same(board: Board, model: Model) {
   expect numbers(board.masked) == model.masked.sorted()
   expect numbers(board.shorted) == model.shorts.sorted()
   expect numbers(board.suspect) == model.suspect.sorted()
+  expect numbers(board.to_pull) == model.to_pull.sorted()
   expect numbers(board.usable()) == usable
   expect board.report() == List.filled_by(16, channel => ChannelCounts {
     channel: Channel(channel),
@@ -107,6 +116,7 @@ fn expect_same(board: Board, model: Model) {
     shorted: within_channel(model.shorts, channel).size,
     usable: within_channel(usable, channel).size,
     suspect: within_channel(model.suspect, channel).size,
+    to_pull: within_channel(model.to_pull, channel).size,
     cause: within_channel(model.shorts, channel).first().map(number => Socket(number)),
   })
 }
@@ -120,6 +130,16 @@ test "a board agrees with the model after every step" (steps: List<(Action, Targ
     }
 
     act(edit board, edit model, action, number)
+    expect_same(board, model)
+  }
+}
+
+// These start from a full board, and keep to two channels, so that most steps meet a part.
+test "a loaded board agrees with the model" (steps: List<(Action, Bool, Offset)>) {
+  var board = Board.new(), model = Model {}
+  act(edit board, edit model, :place(128), 0)
+  for (action, is_high, offset) in steps {
+    act(edit board, edit model, action, offset + if is_high { 64 } else { 56 })
     expect_same(board, model)
   }
 }
