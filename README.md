@@ -74,12 +74,14 @@ These hold for every board and every call:
 - A set's `list()` has each of its sockets once, in rising order.
 - Every call ends, and nothing in the package can panic. Each of the board's calls takes any board, and any argument of the right type.
 
-A method that's added to `Board` later has to prove some of these too. Unless burnin.stet lists it as an exception, it can't add a part, or take a part, a mask, a failure or a short off the record. Even an exception can't put a part in a masked or failed socket or in a channel that's down, clear two shorts at once, or reorder a channel's shorts.
+A method that's added to `Board` later has to prove some of these too. Unless burnin.stet lists it as an exception, it can't add a part, or take a part, a mask, a failure or a short off the record. Even an exception can't put a part in a masked or failed socket or in a channel that's down, clear two shorts at once, reorder a channel's shorts, or lift a suspect mark from a socket that's still occupied.
+
+Every function that makes or changes a board, even one that returns a new one, has to leave it so that no occupied socket is masked or failed, every socket in `to_pull` is failed, and every occupied socket of a channel that's down is suspect.
 
 ### Where the proofs stop
 - They're about the record. They can't tell whether every short was reported, whether each was repaired before it was cleared, or whether a failed socket's part was really pulled.
 - They take `has` as the meaning of "in a set", and rely on the claims of Stet's standard library, which are proved separately.
-- The rules on later methods don't bind a function in burnin.stet that isn't a method on `edit self`, or a caller that replaces a whole board with another.
+- The rules on later methods don't bind a function in burnin.stet that isn't a method on `edit self`, or a caller that replaces a whole board with another. Such a function is only judged by the board that it leaves, so it could still drop a part or a short, or add a part to a channel that's down if it also marked that part as suspect.
 
 ## What's checked at run time
 `Socket(n)`, `Channel(n)` and a count that's passed as an `Int` are checked in the caller's code, and panic there if they're out of range. Use `Socket.of(n)` and the like for a number from outside. The package itself has no checks left to run.
@@ -88,5 +90,6 @@ A method that's added to `Board` later has to prove some of these too. Unless bu
 - The wording of the three failures, and the demo's output, are tested by examples. A printed set is tested at every size.
 - That two boards with the same shorts in the same order are equal, however they got there, is tested on generated runs.
 - test/misuse.sh checks that the compiler refuses a socket in place of a channel or the reverse, a literal that's out of range, and a caller's write to a board's fields.
+- test/new_function.sh adds functions that would fill a down channel to a copy of the package, and checks that the proofs refuse them.
 
 Beside the proofs, tests/model.tests compares a board and its report with a plain model of the spec, over generated runs of changes. That catches a slip that the code and a claim share.

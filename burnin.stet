@@ -36,6 +36,12 @@ pub type Board {
 
   claim @occupied.has_all(@suspect)
 
+  // Any part in a channel that's down was there for the short, and so is suspect. Unlike the rules
+  // on methods below, this also stops a function that builds a new board from adding a part there.
+  claim every socket: Socket {
+    if @occupied.has(socket) and @shorted.touches(socket.channel()) { @suspect.has(socket) }
+  }
+
   // A socket stays failed while it has a part to pull, which keeps later lots off that part.
   claim @failed.has_all(@to_pull)
 
@@ -407,7 +413,7 @@ pub fn Board.clear_failure(edit self, socket: Socket) fails PartNotPulled {
 pub fn Board.report_short(edit self, socket: Socket) -> SocketSet {
   spec channel = socket.channel()
 
-  claim result == @occupied.in_channel(channel)
+  claim result == @occupied.in_channel(channel) and @suspect.has_all(result)
   claim self == Board {
     ..old self,
     shorted: (old @shorted).including(socket),
