@@ -299,8 +299,6 @@ pub proof fn counts_with_and_without(set: SocketSet, socket: Socket) {
   claim every channel: Channel {
     set.excluding(socket).count_in(channel)
       == set.count_in(channel) - Int(socket.channel() == channel and set.has(socket))
-  } by {
-    one_more_socket(set, socket, 8 * Int(channel), 8 * Int(channel) + 8)
   }
 }
 
