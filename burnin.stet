@@ -407,9 +407,9 @@ pub fn Board.clear_failure(edit self, socket: Socket) fails PartNotPulled {
   @failed = @failed.excluding(socket)
 }
 
-// Records a short, which takes down the socket's whole channel. Returns the channel's sockets that
-// hold parts, whose burn-in can no longer be trusted. They become suspect, and stay occupied until
-// they're unloaded.
+// Records a short, which takes down the socket's whole channel. Returns the channel's occupied
+// sockets, whose parts' burn-in can no longer be trusted. They become suspect, and stay occupied
+// until they're unloaded.
 pub fn Board.report_short(edit self, socket: Socket) -> SocketSet {
   spec channel = socket.channel()
 
