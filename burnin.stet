@@ -7,6 +7,7 @@ must be proved
 must not panic
 must terminate
 
+import ./record { Contents }
 import ./sockets { channel_count, socket_count, sockets_per_channel }
 
 pub type Socket = sockets.Socket
@@ -491,6 +492,20 @@ pub fn Board.clear_short(edit self, socket: Socket) {
     prove any other: Socket {
       other.channel() == channel and (old @ranks)[Int(other)] == was
     }
+  }
+}
+
+// Returns the board's record, as eight lines of text for the caller to store.
+pub fn Board.save(self) -> Text { record.write(@contents()) }
+
+fn Board.contents(self) -> Contents {
+  Contents {
+    occupied: @occupied,
+    failed: @failed,
+    masked: @masked,
+    shorts: @shorted.list().sorted_by(short => (Int(short.channel()), @ranks[Int(short)])),
+    suspect: @suspect,
+    to_pull: @to_pull,
   }
 }
 

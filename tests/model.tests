@@ -2,6 +2,7 @@
 import burnin {
   Board, Channel, ChannelCounts, NotEnoughSockets, PartNotPulled, Socket, SocketOccupied, SocketSet,
 }
+import crc
 
 // Each list holds socket numbers. The shorts are in the order that they were first reported.
 type Model {
@@ -19,6 +20,34 @@ fn Model.usable(self) -> List<Int> {
     holds_part = @occupied.has(socket) or @to_pull.has(socket)
     not (is_down or holds_part or @failed.has(socket) or @masked.has(socket))
   })
+}
+
+fn Model.record(self) -> Text {
+  by_channel = List.filled_by(16, channel => within_channel(@shorts, channel)).flatten()
+  lines = [
+    "burn-in board 1",
+    "occupied: {with_runs(@occupied)}",
+    "failed: {with_runs(@failed)}",
+    "masked: {with_runs(@masked)}",
+    "shorted: {listed(by_channel.map(socket => "{socket}"))}",
+    "suspect: {with_runs(@suspect)}",
+    "to pull: {with_runs(@to_pull)}",
+  ]
+
+  body = lines.join("\n") + "\n"
+  "{body}check: {crc.crc32(0, body).hex(8)}\n"
+}
+
+fn with_runs(sockets: [Int]) -> Text {
+  firsts = sockets.filter(socket => not sockets.has(socket - 1)).sorted()
+  lasts = sockets.filter(socket => not sockets.has(socket + 1)).sorted()
+  listed(List.filled_by(firsts.size, at => {
+    if firsts[at] == lasts[at] { "{firsts[at]}" } else { "{firsts[at]}-{lasts[at]}" }
+  }))
+}
+
+fn listed(items: [Text]) -> Text {
+  if items.is_empty() { "none" } else { items.join(", ") }
 }
 
 fn within_channel(sockets: [Int], channel: Int) -> List<Int> {
@@ -119,6 +148,8 @@ fn expect_same(board: Board, model: Model) {
     to_pull: within_channel(model.to_pull, channel).size,
     cause: within_channel(model.shorts, channel).first().map(number => Socket(number)),
   })
+
+  expect board.save() == model.record()
 }
 
 test "a board agrees with the model after every step" (steps: List<(Action, Target)>) {
