@@ -13,6 +13,8 @@ import ./sockets { channel_count, socket_count, sockets_per_channel }
 pub type Socket = sockets.Socket
 pub type Channel = sockets.Channel
 pub type SocketSet = sockets.SocketSet
+pub type UnreadableLine = record.UnreadableLine
+pub type DamagedRecord = record.DamagedRecord
 
 // A short's place among those of its channel, in the order that they were reported. The earliest is
 // 1, and a socket that has no short is 0.
@@ -164,6 +166,22 @@ NotEnoughSockets is Shown {
   fn text(self) -> Text {
     "can't place {@wanted.with_noun("part", "parts")} with {@free.with_noun("socket", "sockets")} free"
   }
+}
+
+// The ways in which a socket can break a board's rules.
+pub table Fault        | words: Str {
+  occupied_and_failed  | "is both occupied and failed"
+  occupied_and_masked  | "is both occupied and masked"
+  down_not_suspect     | "sat through a short but isn't suspect"
+  suspect_not_occupied | "is suspect but isn't occupied"
+  to_pull_not_failed   | "has a part to pull but isn't failed"
+}
+
+// A record is intact, but describes a board that can't exist. This is its lowest socket at fault.
+pub data ImpossibleBoard { socket: Socket, fault: Fault }
+
+ImpossibleBoard is Shown {
+  fn text(self) -> Text { "socket {@socket} {@fault.words}" }
 }
 
 // One channel's line in the board's log. A socket may be in several counts, as when it's both
@@ -497,6 +515,48 @@ pub fn Board.clear_short(edit self, socket: Socket) {
 
 // Returns the board's record, as eight lines of text for the caller to store.
 pub fn Board.save(self) -> Text { record.write(@contents()) }
+
+// Returns the board that a record describes. It never repairs a record, since a guess could put a
+// part on a shorted driver. The text may be given as a file's bytes, which needn't be UTF-8.
+pub fn Board.load(text: [u8]) -> Board fails UnreadableLine | DamagedRecord | ImpossibleBoard {
+  Board.from_contents(record.read(text))
+}
+
+fn Board.from_contents(contents: Contents) -> Board fails ImpossibleBoard {
+  var shorts_only = Board.new()
+  for short in contents.shorts { _ = shorts_only.report_short(short) }
+
+  down = shorts_only.down()
+  for number in 0..socket_count {
+    socket = Socket(number)
+    if fault_at(contents, socket, down.has(socket)) is some(fault) {
+      fail ImpossibleBoard { socket, fault }
+    }
+  }
+
+  Board {
+    ..shorts_only,
+    occupied: contents.occupied,
+    failed: contents.failed,
+    masked: contents.masked,
+    suspect: contents.suspect,
+    to_pull: contents.to_pull,
+  }
+}
+
+// Returns the first of a board's rules that a record breaks at this socket, if it breaks any.
+fn fault_at(contents: Contents, socket: Socket, is_down: Bool) -> Fault? {
+  is_occupied = contents.occupied.has(socket)
+  is_failed = contents.failed.has(socket)
+  is_suspect = contents.suspect.has(socket)
+
+  if is_occupied and is_failed { return :occupied_and_failed }
+  if is_occupied and contents.masked.has(socket) { return :occupied_and_masked }
+  if is_occupied and is_down and not is_suspect { return :down_not_suspect }
+  if is_suspect and not is_occupied { return :suspect_not_occupied }
+  if contents.to_pull.has(socket) and not is_failed { return :to_pull_not_failed }
+  none
+}
 
 fn Board.contents(self) -> Contents {
   Contents {

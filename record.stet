@@ -1,11 +1,11 @@
-// Writes the text of a board's record, whose form README.md gives. This module only knows the form.
-// Whether a record describes a board that can exist is for burnin.stet to say.
+// Writes and reads the text of a board's record, whose form README.md gives. This module only knows
+// the form. Whether a record describes a board that can exist is for burnin.stet to say.
 
 import codec
 import crc
-import ./sockets { Socket, SocketSet }
+import ./sockets { Socket, SocketSet, socket_count }
 
-const heading = "burn-in board 1"
+const heading = "burn-in board 1\n"
 
 // What a record says. The shorts go by rising channel, and then in the order they were reported.
 pub data Contents {
@@ -20,8 +20,24 @@ pub data Contents {
 // One item of a list, which is a single socket if `first` and `last` are the same.
 data Run { first: Socket, last: Socket }
 
+// Lines are counted from 1, and anything after the eighth is line 9.
+pub data UnreadableLine { line: Int }
+
+UnreadableLine is Shown {
+  fn text(self) -> Text { "line {@line} of the record can't be read" }
+}
+
+// Every line can be read, but the check doesn't vouch for them.
+pub data DamagedRecord {}
+
+DamagedRecord is Shown {
+  fn text(self) -> Text { "the record is damaged" }
+}
+
+// ## Writing
+
 pub fn write(contents: Contents) -> Text {
-  body = "{heading}\n"
+  body = heading
     + "occupied: {write_list(runs_of(contents.occupied))}\n"
     + "failed: {write_list(runs_of(contents.failed))}\n"
     + "masked: {write_list(runs_of(contents.masked))}\n"
@@ -57,3 +73,93 @@ fn runs_of(set: SocketSet) -> List<Run> {
 }
 
 fn singles(shorts: [Socket]) -> List<Run> { shorts.map(short => Run { first: short, last: short }) }
+
+// ## Reading
+// A list is parsed loosely, and then only accepted if it would be written just as it stands. So the
+// reader can't take a second spelling of anything.
+
+pub fn read(text: [u8]) -> Contents fails UnreadableLine | DamagedRecord {
+  read_exact(text.replace("\r\n", "\n"))
+}
+
+// Reads a record that has no carriage returns.
+fn read_exact(text: [u8]) -> Contents fails UnreadableLine | DamagedRecord {
+  var lines = Lines { rest: text.strip_prefix(heading) else fail UnreadableLine { line: 1 } }
+  occupied = lines.read_set("occupied: ") else fail UnreadableLine { line: 2 }
+  failed = lines.read_set("failed: ") else fail UnreadableLine { line: 3 }
+  masked = lines.read_set("masked: ") else fail UnreadableLine { line: 4 }
+  shorts = lines.read_shorts("shorted: ") else fail UnreadableLine { line: 5 }
+  suspect = lines.read_set("suspect: ") else fail UnreadableLine { line: 6 }
+  to_pull = lines.read_set("to pull: ") else fail UnreadableLine { line: 7 }
+  body = text[..text.size - lines.rest.size]
+  check = lines.read_check("check: ") else fail UnreadableLine { line: 8 }
+  if not lines.rest.is_empty() { fail UnreadableLine { line: 9 } }
+  if check != check_of(body).bytes { fail DamagedRecord {} }
+
+  Contents { occupied, failed, masked, shorts, suspect, to_pull }
+}
+
+// The part of a record that hasn't been read yet.
+type Lines { rest: [u8] }
+
+fn Lines.read_set(edit self, label: [u8]) -> SocketSet? {
+  list = try @read_line(label)
+  set = set_of(try parse_list(list))
+  if write_list(runs_of(set)).bytes == list { set } else { none }
+}
+
+fn Lines.read_shorts(edit self, label: [u8]) -> List<Socket>? {
+  list = try @read_line(label)
+  shorts = (try parse_list(list)).map(run => run.first)
+  if is_in_order(shorts) and write_list(singles(shorts)).bytes == list { shorts } else { none }
+}
+
+fn Lines.read_check(edit self, label: [u8]) -> [u8]? {
+  check = try @read_line(label)
+  if check.size == 8 and check.all(digit => digit is '0'..='9' | 'a'..='f') { check } else { none }
+}
+
+// Moves past a line, and returns what's between its label and its line feed.
+fn Lines.read_line(edit self, label: [u8]) -> [u8]? {
+  (value, after) = (try @rest.strip_prefix(label)).cut('\n')
+  @rest = try after
+  value
+}
+
+fn parse_list(list: [u8]) -> List<Run>? {
+  var runs = List<Run>()
+  if list == "none" { return runs }
+
+  for item in list.split(',') {
+    // A longer list has to repeat a socket, so a huge one needn't be read to its end.
+    if runs.size == socket_count { return none }
+    runs.push(try parse_run(item.strip_prefix(" ") else item))
+  }
+
+  runs
+}
+
+fn parse_run(item: [u8]) -> Run? {
+  (first, last) = item.cut('-')
+  Run { first: try parse_socket(first), last: try parse_socket(last else first) }
+}
+
+fn parse_socket(digits: [u8]) -> Socket? { Socket.of(try digits.to_int()) }
+
+fn set_of(runs: [Run]) -> SocketSet {
+  var set = SocketSet.empty()
+  for run in runs {
+    for number in Int(run.first)..Int(run.last) + 1 { set = set.including(Socket(number)) }
+  }
+
+  set
+}
+
+// Whether the shorts go by rising channel, and none is repeated.
+fn is_in_order(shorts: [Socket]) -> Bool {
+  every later in 0..shorts.size {
+    every earlier in 0..later {
+      shorts[earlier] != shorts[later] and shorts[earlier].channel() <= shorts[later].channel()
+    }
+  }
+}

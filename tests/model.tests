@@ -38,6 +38,28 @@ fn Model.record(self) -> Text {
   "{body}check: {crc.crc32(0, body).hex(8)}\n"
 }
 
+// Returns everything that makes this a board that can't exist, in the order that it's looked for.
+fn Model.faults(self) -> List<Text> {
+  var faults = List<Text>()
+  for socket in 0..128 {
+    if @occupied.has(socket) {
+      if @failed.has(socket) { faults.push("socket {socket} is both occupied and failed") }
+      if @masked.has(socket) { faults.push("socket {socket} is both occupied and masked") }
+      if @shorts.any(short => short / 8 == socket / 8) and not @suspect.has(socket) {
+        faults.push("socket {socket} sat through a short but isn't suspect")
+      }
+    } else if @suspect.has(socket) {
+      faults.push("socket {socket} is suspect but isn't occupied")
+    }
+
+    if @to_pull.has(socket) and not @failed.has(socket) {
+      faults.push("socket {socket} has a part to pull but isn't failed")
+    }
+  }
+
+  faults
+}
+
 fn with_runs(sockets: [Int]) -> Text {
   firsts = sockets.filter(socket => not sockets.has(socket - 1)).sorted()
   lasts = sockets.filter(socket => not sockets.has(socket + 1)).sorted()
@@ -150,6 +172,7 @@ fn expect_same(board: Board, model: Model) {
   })
 
   expect board.save() == model.record()
+  expect Board.load(model.record()) == board
 }
 
 test "a board agrees with the model after every step" (steps: List<(Action, Target)>) {
@@ -187,5 +210,36 @@ test "a channel's shorts agree with the model" (channel: Channel, steps: List<(B
     var rebuilt = Board.new()
     for number in model.shorts { _ = rebuilt.report_short(Socket(number)) }
     expect board == rebuilt
+  }
+}
+
+fn expect_loads_as(model: Model) {
+  fault = model.faults().first()
+  board = Board.load(model.record()) catch e {
+    expect fault == "{e}"
+    return
+  }
+
+  expect fault is none
+  expect_same(board, model)
+}
+
+// Lists the socket on each line whose bit is set.
+fn Model.list_socket(edit self, socket: Int, lines: Int) {
+  if lines & 1 != 0 { @occupied.push_unique(socket) }
+  if lines & 2 != 0 { @failed.push_unique(socket) }
+  if lines & 4 != 0 { @masked.push_unique(socket) }
+  if lines & 8 != 0 { @shorts.push_unique(socket) }
+  if lines & 16 != 0 { @suspect.push_unique(socket) }
+  if lines & 32 != 0 { @to_pull.push_unique(socket) }
+}
+
+test "another tool's record loads as the model says, whichever lines two sockets are on" {
+  (low, high) = each((0, 7), (63, 64), (126, 127))
+  for lines in 0..64 * 64 {
+    var model = Model {}
+    model.list_socket(high, lines / 64)
+    model.list_socket(low, lines % 64)
+    expect_loads_as(model)
   }
 }
