@@ -79,7 +79,25 @@ fn singles(shorts: [Socket]) -> List<Run> { shorts.map(short => Run { first: sho
 // reader can't take a second spelling of anything.
 
 pub fn read(text: [u8]) -> Contents fails UnreadableLine | DamagedRecord {
-  read_exact(text.replace("\r\n", "\n"))
+  contents = read_exact(text.replace("\r\n", "\n"))
+  if may_hide_a_byte(text) { fail DamagedRecord {} }
+  contents
+}
+
+// Whether the text is an intact record with one byte replaced by a carriage return. The check can't
+// always tell, since ignoring that byte may leave a shorter record that has the same check.
+fn may_hide_a_byte(text: [u8]) -> Bool {
+  at = text.find('\r') else return false
+  if text[at + 1..].has('\r') { return false }
+
+  var mended = copy text
+  for byte in 0..256 {
+    mended[at] = u8(byte)
+    _ = read_exact(mended) catch _ { continue }
+    return true
+  }
+
+  false
 }
 
 // Reads a record that has no carriage returns.

@@ -219,3 +219,40 @@ test "a board that can't exist is refused at its lowest socket that's at fault" 
     "socket 4 has a part to pull but isn't failed",
   )
 }
+
+// This record's check also fits "shorted: 12", which would bring channel 15 back up.
+fn unlucky_record() -> Text {
+  var board = Board.new()
+  for socket in [Socket(14), 27, 34, 43, 56, 64, 73, 81, 96, 101] { board.mask(socket) }
+  _ = board.report_short(127)
+  board.save()
+}
+
+test "a record that has any one character replaced is refused" {
+  record = each(sample, blank, unlucky_record())
+  others = List.filled_by(128, code => "{Char(u8(code))}") + ["é", "４", "\u{2028}"]
+  for at in 0..record.size {
+    for other in others.filter(other => other != record[at..at + 1]) {
+      expect Board.load(record[..at] + other + record[at + 1..]) fails _
+    }
+  }
+}
+
+test "a byte that isn't UTF-8 makes its line unreadable" {
+  at = each(0..sample.size)
+  var bytes = copy sample.bytes
+  bytes[at] |= 0x80
+  line = sample[..at].count("\n") + 1
+  expect Board.load(bytes) fails UnreadableLine { line }
+}
+
+test "a carriage return can't hide a digit, even when the check fits without that digit" {
+  record = unlucky_record()
+  expect record.ends_with("check: 19bd1b87\n")
+  expect Board.load(record.replace("127\n", "12\r\n")) fails DamagedRecord {}
+
+  // Each of the two records still loads, as it was saved or as a copy.
+  shorted = each(Socket(127), 12)
+  text = with_lines(record, ["shorted: {shorted}"]).replace("\n", each("\n", "\r\n"))
+  expect Board.load(text).shorted.list() == [shorted]
+}
