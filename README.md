@@ -30,7 +30,7 @@ fn main() {
 }
 ```
 
-demo/main.stet follows a board through a whole run. A `Board` is a plain value in memory, so keep one for each board in the lab. It can't be saved, so to survive a restart, keep a record of your calls and make them again.
+demo/main.stet follows a board through a whole run. A `Board` is a plain value in memory, so keep one for each board in the lab. To keep it across a restart, [save it as a record](#saving-a-board).
 
 | Call | What it does |
 |-|-|
@@ -44,6 +44,7 @@ demo/main.stet follows a board through a whole run. A `Board` is a plain value i
 | `clear_short(socket)` | Clears that socket's short alone. Its channel stays down until its last short is cleared, and sockets that are masked, failed or occupied stay that way. |
 | `cause(channel)` | Returns the earliest reported of the channel's shorts that are still on the record, or none if the channel is up. `shorted.in_channel(channel)` has them all. |
 | `counts(channel)`, `report()` | Returns one channel's counts, or all sixteen. Each prints as a line for the log. |
+| `save()`, `Board.load(text)` | Returns the board's record as text, or gives the board that a record describes. |
 | `suspect` | The `SocketSet` of occupied sockets whose parts sat through a short, so check it before you unload. A socket leaves it when it's unloaded or fails, and not when the short is cleared. |
 | `to_pull` | The `SocketSet` of failed sockets that still hold a part. Only `unload` takes a socket out of it. |
 | `occupied`, `failed`, `masked`, `shorted`, `down()`, `usable()` | Each is a `SocketSet`. `down()` is every socket of the channels that have a short, and `usable()` is those that could take a part now. |
@@ -58,6 +59,72 @@ A log line only shows its suspect parts and its parts to pull if it has any:
 `Socket` and `Channel` are different types, so one can't be passed for the other, and `socket.channel()` gives a socket's channel. A literal works for either, so `cause(9)` asks about channel 9, and not socket 9's channel. For a number from outside, `Socket.of(n)`, `Channel.of(n)` and, for a count, `Size.of(n)` return none if it's out of range.
 
 Make a `SocketSet` with `SocketSet.of([3, 4])`, `only(socket)` or `of_channel(channel)`. It has `has`, `size`, `is_empty`, `list`, `in_channel`, `union`, `intersection`, `difference` and `complement`.
+
+## Saving a board
+`board.save()` always succeeds, and returns a record that a technician can read. The package touches no files, so it's for you to store it. Each run of this program places ten more parts on the same board:
+
+```stet
+import lab/burnin { Board }
+import io
+
+const board_file: Path = "board.txt"
+
+// Only a missing file means a new board. Any other failure, or a refused record, stops the program.
+fn open_board() -> Board {
+  record = io.read(board_file) catch io.Error { reason: :missing, .. } {
+    Console.print("there's no record yet, so this is a new board")
+    return Board.new()
+  }
+
+  Board.load(record)
+}
+
+fn main() {
+  // A second copy of the program waits here, or it could save over this one's changes.
+  _lock = io.lock("board.lock")
+  var board = open_board()
+  lot = board.place(10)
+
+  // Save each change before anyone acts on it. `io.save` replaces the file in one step, so a crash
+  // leaves the old record or the new one.
+  io.save(board_file, board.save())
+  Console.print("put the parts in {lot}")
+}
+```
+
+A record has exactly eight lines, each ending in a line feed:
+
+    burn-in board 1
+    occupied: 0-3, 5-9
+    failed: 4
+    masked: 4, 127
+    shorted: 13, 9, 14, 40
+    suspect: 8-9
+    to pull: 4
+    check: 415bfbef
+
+- The 1 is the form's version.
+- A list has its sockets in rising order, separated by ", ", with no leading zeros. Each whole run of two or more consecutive sockets is written as first-last. An empty list is "none".
+- The shorted line has no runs. It goes by rising channel, and within a channel in the order that the shorts were reported.
+- The check is the CRC-32, as in gzip, of the first seven lines with their line feeds, in eight lowercase hex digits. **It catches accidents, and not forgery,** since anyone who edits a record can work out its new check. Nor can it tell an old record, or another board's, from the right one.
+
+`Board.load(text)` takes any text, or a file's bytes. It never repairs a record, and fails with the first of these that applies:
+
+| Failure | When | Its words |
+|-|-|-|
+| `UnreadableLine { line }` | This is the first line that's missing, lacks its line feed or isn't in exactly the form above. Anything after the eighth line is line 9. | line 5 of the record can't be read |
+| `DamagedRecord {}` | The check doesn't match. | the record is damaged |
+| `ImpossibleBoard { socket, fault }` | The board can't exist. This is its lowest socket at fault, with the first `Fault` below that's true of it. | socket 4 is both occupied and failed |
+
+| `Fault` | The socket |
+|-|-|
+| `:occupied_and_failed` | is both occupied and failed |
+| `:occupied_and_masked` | is both occupied and masked |
+| `:down_not_suspect` | sat through a short but isn't suspect, since it's occupied in a channel that's down |
+| `:suspect_not_occupied` | is suspect but isn't occupied |
+| `:to_pull_not_failed` | has a part to pull but isn't failed |
+
+A carriage return just before a line feed is ignored, by the check too. There's one rare exception. If a text has just one carriage return, and another byte in its place would also make an intact record, it may have overwritten that byte, so the text is refused as damaged.
 
 ## What's proved
 These hold for every board and every call:

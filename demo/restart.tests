@@ -1,0 +1,44 @@
+// Runs README.md's example on a simulated machine. test/readme.sh checks that it's the same code.
+import server/scenarios {
+  CommandResult, check_all_or_nothing, check_concurrent, read_file, run_command,
+}
+
+// Returns the record of a board whose channel 1 is down, and that has this many parts.
+fn record_with(parts: Size) -> Text {
+  var board = Board.new()
+  _ = board.report_short(13)
+  _ = board.place(parts) catch e { panic("{e}") }
+  board.save()
+}
+
+fn with_record(record: Str, scene: fn()) {
+  scenarios.run(main, autostart: false, files: [("board.txt", record)], scene)
+}
+
+test "a restart keeps the board's parts and its short" with scenarios {
+  with_record(record_with(3), () => {
+    expect run_command("")
+      == CommandResult { stdout: "put the parts in [3, 4, 5, 6, 7, 16, 17, 18, 19, 20]\n" }
+    expect read_file("board.txt") == record_with(13)
+  })
+}
+
+test "a refused record stops the program, and is left as it was" with scenarios {
+  (record, words) = each(
+    ("", "line 1 of the record can't be read"),
+    (record_with(3).replace("shorted: 13", "shorted: 18"), "the record is damaged"),
+  )
+
+  with_record(record, () => {
+    expect run_command("") == CommandResult { exit_code: 1, stderr: "error: {words}\n" }
+    expect read_file("board.txt") == record
+  })
+}
+
+test "a kill, a power cut or a failing disk leaves the old record or the new one" with scenarios {
+  with_record(record_with(3), () => check_all_or_nothing("", ignored_files: ["board.lock"]))
+}
+
+test "two copies at once act as if one ran after the other" with scenarios {
+  with_record(record_with(3), () => check_concurrent("", ""))
+}
