@@ -514,17 +514,32 @@ pub fn Board.clear_short(edit self, socket: Socket) {
 }
 
 // Returns the board's record, as eight lines of text for the caller to store.
-pub fn Board.save(self) -> Text { record.write(@contents()) }
+pub fn Board.save(self) -> Text {
+  claim result == record.record_text(@contents())
+
+  record.write(@contents())
+}
 
 // Returns the board that a record describes. It never repairs a record, since a guess could put a
 // part on a shorted driver. The text may be given as a file's bytes, which needn't be UTF-8.
 pub fn Board.load(text: [u8]) -> Board fails UnreadableLine | DamagedRecord | ImpossibleBoard {
+  // Nothing in a record is repaired, dropped or guessed at.
+  claim if succeeds { result.save() == text.replace("\r\n", "\n") }
+
   Board.from_contents(record.read(text))
 }
 
 fn Board.from_contents(contents: Contents) -> Board fails ImpossibleBoard {
+  proved require record.is_in_order(contents.shorts)
+
+  claim if succeeds { result.contents() == contents }
+
   var shorts_only = Board.new()
-  for short in contents.shorts { _ = shorts_only.report_short(short) }
+  for at, short in contents.shorts {
+    invariant shorts_only.has_shorts(contents.shorts[..at])
+
+    _ = shorts_only.report_short(short)
+  }
 
   down = shorts_only.down()
   for number in 0..socket_count {
@@ -534,7 +549,7 @@ fn Board.from_contents(contents: Contents) -> Board fails ImpossibleBoard {
     }
   }
 
-  Board {
+  board = Board {
     ..shorts_only,
     occupied: contents.occupied,
     failed: contents.failed,
@@ -542,6 +557,9 @@ fn Board.from_contents(contents: Contents) -> Board fails ImpossibleBoard {
     suspect: contents.suspect,
     to_pull: contents.to_pull,
   }
+
+  proof one_list_of_shorts(board, board.contents().shorts, contents.shorts)
+  board
 }
 
 // Returns the first of a board's rules that a record breaks at this socket, if it breaks any.
@@ -559,6 +577,8 @@ fn fault_at(contents: Contents, socket: Socket, is_down: Bool) -> Fault? {
 }
 
 fn Board.contents(self) -> Contents {
+  claim @has_shorts(result.shorts)
+
   Contents {
     occupied: @occupied,
     failed: @failed,
@@ -581,4 +601,37 @@ pub spec fn Board.is_usable(self, socket: Socket) -> Bool {
 // Whether two shorts of one channel are both on the record, and were reported in this order.
 pub spec fn Board.shorted_before(self, earlier: Socket, later: Socket) -> Bool {
   earlier.channel() == later.channel() and 0 < @ranks[Int(earlier)] < @ranks[Int(later)]
+}
+
+// Whether these are the board's shorts, by rising channel and then in the order they were reported.
+spec fn Board.has_shorts(self, shorts: [Socket]) -> Bool {
+  (every socket: Socket { shorts.has(socket) == @shorted.has(socket) })
+    and every later in 0..shorts.size {
+      every earlier in 0..later {
+        shorts[earlier].channel() < shorts[later].channel()
+          or @shorted_before(shorts[earlier], shorts[later])
+      }
+    }
+}
+
+proof fn one_list_of_shorts(board: Board, a: [Socket], b: [Socket]) {
+  require board.has_shorts(a), board.has_shorts(b)
+
+  claim a == b
+
+  same_start(board, a, b, min(a.size, b.size))
+  prove if a.size < b.size { a.has(b[a.size]) }
+  prove if b.size < a.size { b.has(a[b.size]) }
+}
+
+proof fn same_start(board: Board, a: [Socket], b: [Socket], end: Int) {
+  require board.has_shorts(a), board.has_shorts(b), 0 <= end <= min(a.size, b.size)
+  decreases end
+
+  claim every at in 0..end { a[at] == b[at] }
+
+  if end > 0 {
+    same_start(board, a, b, end - 1)
+    prove a.has(b[end - 1]) and b.has(a[end - 1])
+  }
 }

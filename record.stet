@@ -37,6 +37,8 @@ DamagedRecord is Shown {
 // ## Writing
 
 pub fn write(contents: Contents) -> Text {
+  claim result == record_text(contents)
+
   body = heading
     + "occupied: {write_list(runs_of(contents.occupied))}\n"
     + "failed: {write_list(runs_of(contents.failed))}\n"
@@ -48,13 +50,21 @@ pub fn write(contents: Contents) -> Text {
   "{body}check: {check_of(body)}\n"
 }
 
-fn check_of(body: [u8]) -> Text { codec.hex(crc.crc32(0, body).be_bytes()) }
+fn check_of(body: [u8]) -> Text {
+  claim result == check_text(body)
+
+  codec.hex(crc.crc32(0, body).be_bytes())
+}
 
 fn write_list(runs: [Run]) -> Text {
+  claim result == list_text(runs)
+
   if runs.is_empty() { "none" } else { runs.map(write_run).join(", ") }
 }
 
 fn write_run(run: Run) -> Text {
+  claim result == run_text(run)
+
   if run.first == run.last { "{run.first}" } else { "{run.first}-{run.last}" }
 }
 
@@ -79,6 +89,10 @@ fn singles(shorts: [Socket]) -> List<Run> { shorts.map(short => Run { first: sho
 // reader can't take a second spelling of anything.
 
 pub fn read(text: [u8]) -> Contents fails UnreadableLine | DamagedRecord {
+  claim if succeeds {
+    is_in_order(result.shorts) and record_text(result) == text.replace("\r\n", "\n")
+  }
+
   contents = read_exact(text.replace("\r\n", "\n"))
   if may_hide_a_byte(text) { fail DamagedRecord {} }
   contents
@@ -102,6 +116,8 @@ fn may_hide_a_byte(text: [u8]) -> Bool {
 
 // Reads a record that has no carriage returns.
 fn read_exact(text: [u8]) -> Contents fails UnreadableLine | DamagedRecord {
+  claim if succeeds { is_in_order(result.shorts) and record_text(result) == text }
+
   var lines = Lines { rest: text.strip_prefix(heading) else fail UnreadableLine { line: 1 } }
   occupied = lines.read_set("occupied: ") else fail UnreadableLine { line: 2 }
   failed = lines.read_set("failed: ") else fail UnreadableLine { line: 3 }
@@ -121,24 +137,34 @@ fn read_exact(text: [u8]) -> Contents fails UnreadableLine | DamagedRecord {
 type Lines { rest: [u8] }
 
 fn Lines.read_set(edit self, label: [u8]) -> SocketSet? {
+  claim if result is some(set) { old @rest == line_text(label, set_text(set)) + @rest }
+
   list = try @read_line(label)
   set = set_of(try parse_list(list))
   if write_list(runs_of(set)).bytes == list { set } else { none }
 }
 
 fn Lines.read_shorts(edit self, label: [u8]) -> List<Socket>? {
+  claim if result is some(shorts) {
+    is_in_order(shorts) and old @rest == line_text(label, shorts_text(shorts)) + @rest
+  }
+
   list = try @read_line(label)
   shorts = (try parse_list(list)).map(run => run.first)
   if is_in_order(shorts) and write_list(singles(shorts)).bytes == list { shorts } else { none }
 }
 
 fn Lines.read_check(edit self, label: [u8]) -> [u8]? {
+  claim if result is some(check) { old @rest == line_text(label, check) + @rest }
+
   check = try @read_line(label)
   if check.size == 8 and check.all(digit => digit is '0'..='9' | 'a'..='f') { check } else { none }
 }
 
 // Moves past a line, and returns what's between its label and its line feed.
 fn Lines.read_line(edit self, label: [u8]) -> [u8]? {
+  claim if result is some(value) { old @rest == line_text(label, value) + @rest }
+
   (value, after) = (try @rest.strip_prefix(label)).cut('\n')
   @rest = try after
   value
@@ -174,10 +200,48 @@ fn set_of(runs: [Run]) -> SocketSet {
 }
 
 // Whether the shorts go by rising channel, and none is repeated.
-fn is_in_order(shorts: [Socket]) -> Bool {
+pub fn is_in_order(shorts: [Socket]) -> Bool {
   every later in 0..shorts.size {
     every earlier in 0..later {
       shorts[earlier] != shorts[later] and shorts[earlier].channel() <= shorts[later].channel()
     }
   }
+}
+
+// ## The form
+// The rest of this file is for proofs, and is never compiled.
+
+pub spec fn record_text(contents: Contents) -> List<u8> {
+  body_text(contents) + line_text("check: ", check_text(body_text(contents)))
+}
+
+spec fn body_text(contents: Contents) -> List<u8> {
+  heading.bytes
+    + line_text("occupied: ", set_text(contents.occupied))
+    + line_text("failed: ", set_text(contents.failed))
+    + line_text("masked: ", set_text(contents.masked))
+    + line_text("shorted: ", shorts_text(contents.shorts))
+    + line_text("suspect: ", set_text(contents.suspect))
+    + line_text("to pull: ", set_text(contents.to_pull))
+}
+
+spec fn line_text(label: [u8], value: [u8]) -> List<u8> { label + value + "\n" }
+
+spec fn check_text(body: [u8]) -> List<u8> {
+  codec.hex_of(big_endian_bytes(crc.crc32_of(0, body), 4)).bytes
+}
+
+spec fn set_text(set: SocketSet) -> List<u8> { list_text(runs_of(set)) }
+
+spec fn shorts_text(shorts: [Socket]) -> List<u8> {
+  list_text(shorts.map(short => Run { first: short, last: short }))
+}
+
+spec fn list_text(runs: [Run]) -> List<u8> {
+  if runs.size == 0 { "none" } else { runs.map(run_text).join(", ") }
+}
+
+spec fn run_text(run: Run) -> List<u8> {
+  first = signed_decimal(Int(run.first))
+  if run.first == run.last { first } else { first + "-" + signed_decimal(Int(run.last)) }
 }
