@@ -523,14 +523,29 @@ pub fn Board.save(self) -> Text {
 // Returns the board that a record describes. It never repairs a record, since a guess could put a
 // part on a shorted driver. The text may be given as a file's bytes, which needn't be UTF-8.
 pub fn Board.load(text: [u8]) -> Board fails UnreadableLine | DamagedRecord | ImpossibleBoard {
+  claim every board: Board {
+    if text == board.save() { succeeds and result == board }
+  }
+
+  // A copy loads too, though a lone carriage return may be refused (see `record.may_hide_a_byte`).
+  claim every board: Board {
+    if text.replace("\r\n", "\n") == board.save() and text.count_of('\r') != 1 {
+      succeeds and result == board
+    }
+  }
+
   // Nothing in a record is repaired, dropped or guessed at.
   claim if succeeds { result.save() == text.replace("\r\n", "\n") }
 
+  proof if not text.has('\r') { record.nothing_to_ignore(text) }
   Board.from_contents(record.read(text))
 }
 
 fn Board.from_contents(contents: Contents) -> Board fails ImpossibleBoard {
   proved require record.is_in_order(contents.shorts)
+  claim every board: Board {
+    if board.contents() == contents { succeeds and result == board }
+  }
 
   claim if succeeds { result.contents() == contents }
 
@@ -559,6 +574,12 @@ fn Board.from_contents(contents: Contents) -> Board fails ImpossibleBoard {
   }
 
   proof one_list_of_shorts(board, board.contents().shorts, contents.shorts)
+  prove every saved: Board {
+    if saved.contents() == contents { saved == board }
+  } by {
+    same_ranks(saved, board, contents.shorts, sockets_per_channel)
+  }
+
   board
 }
 
@@ -578,6 +599,7 @@ fn fault_at(contents: Contents, socket: Socket, is_down: Bool) -> Fault? {
 
 fn Board.contents(self) -> Contents {
   claim @has_shorts(result.shorts)
+  claim record.is_in_order(result.shorts)
 
   Contents {
     occupied: @occupied,
@@ -633,5 +655,44 @@ proof fn same_start(board: Board, a: [Socket], b: [Socket], end: Int) {
   if end > 0 {
     same_start(board, a, b, end - 1)
     prove a.has(b[end - 1]) and b.has(a[end - 1])
+  }
+}
+
+// Boards that have the same shorts in the same order give them the same ranks.
+proof fn same_ranks(a: Board, b: Board, shorts: [Socket], highest: Int) {
+  require a.has_shorts(shorts), b.has_shorts(shorts), 0 <= highest <= sockets_per_channel
+  decreases highest
+
+  claim a.shorted == b.shorted
+  claim every socket: Socket {
+    if min(a.ranks[Int(socket)], b.ranks[Int(socket)]) <= highest {
+      a.ranks[Int(socket)] == b.ranks[Int(socket)]
+    }
+  }
+
+  sockets.equal_if_same_sockets(a.shorted, b.shorted)
+  if highest > 0 {
+    same_ranks(a, b, shorts, highest - 1)
+    prove every socket: Socket {
+      every other: Socket {
+        a.shorted_before(socket, other) == b.shorted_before(socket, other)
+      }
+    }
+
+    prove every socket: Socket {
+      if a.ranks[Int(socket)] == highest { b.ranks[Int(socket)] == highest }
+    } by {
+      prove any other: Socket {
+        other.channel() == socket.channel() and b.ranks[Int(other)] == highest
+      }
+    }
+
+    prove every socket: Socket {
+      if b.ranks[Int(socket)] == highest { a.ranks[Int(socket)] == highest }
+    } by {
+      prove any other: Socket {
+        other.channel() == socket.channel() and a.ranks[Int(other)] == highest
+      }
+    }
   }
 }

@@ -39,3 +39,18 @@ pub fn ask_any_question(board: Board, channel: Channel, count: Size) {
   _ = board.report()
   _ = board.plan(count)
 }
+
+pub fn save_and_load_anything(board: Board, text: [u8]) {
+  claim never panics
+
+  _ = board.save()
+  _ = Board.load(text)
+}
+
+// The rest are the rules on records, which each take more than one call to state.
+
+pub proof fn a_restart_changes_nothing(board: Board) { claim Board.load(board.save()) == board }
+
+pub proof fn equal_boards_share_a_record(a: Board, b: Board) {
+  claim if a == b { a.save() == b.save() }
+}

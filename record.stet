@@ -70,8 +70,16 @@ fn write_run(run: Run) -> Text {
 
 // Returns the set's whole runs of consecutive sockets, in rising order.
 fn runs_of(set: SocketSet) -> List<Run> {
+  claim result.size <= socket_count
+  claim every socket: Socket { covers(result, socket) == set.has(socket) }
+
   var runs = List<Run>()
-  for socket in set.list() {
+  listed = set.list()
+  for at, socket in listed {
+    invariant runs.size <= at
+    invariant every run in runs { run.first <= run.last }
+    invariant every other: Socket { covers(runs, other) == listed[..at].has(other) }
+
     if edit runs.last() is some(run) and Int(run.last) + 1 == Int(socket) {
       run.last = socket
     } else {
@@ -93,6 +101,14 @@ pub fn read(text: [u8]) -> Contents fails UnreadableLine | DamagedRecord {
     is_in_order(result.shorts) and record_text(result) == text.replace("\r\n", "\n")
   }
 
+  claim every contents: Contents {
+    if is_in_order(contents.shorts)
+        and text.replace("\r\n", "\n") == record_text(contents)
+        and text.count_of('\r') != 1 {
+      succeeds and result == contents
+    }
+  }
+
   contents = read_exact(text.replace("\r\n", "\n"))
   if may_hide_a_byte(text) { fail DamagedRecord {} }
   contents
@@ -101,6 +117,8 @@ pub fn read(text: [u8]) -> Contents fails UnreadableLine | DamagedRecord {
 // Whether the text is an intact record with one byte replaced by a carriage return. The check can't
 // always tell, since ignoring that byte may leave a shorter record that has the same check.
 fn may_hide_a_byte(text: [u8]) -> Bool {
+  claim if result { text.count_of('\r') == 1 }
+
   at = text.find('\r') else return false
   if text[at + 1..].has('\r') { return false }
 
@@ -117,6 +135,11 @@ fn may_hide_a_byte(text: [u8]) -> Bool {
 // Reads a record that has no carriage returns.
 fn read_exact(text: [u8]) -> Contents fails UnreadableLine | DamagedRecord {
   claim if succeeds { is_in_order(result.shorts) and record_text(result) == text }
+  claim every contents: Contents {
+    if is_in_order(contents.shorts) and text == record_text(contents) {
+      succeeds and result == contents
+    }
+  }
 
   var lines = Lines { rest: text.strip_prefix(heading) else fail UnreadableLine { line: 1 } }
   occupied = lines.read_set("occupied: ") else fail UnreadableLine { line: 2 }
@@ -130,6 +153,19 @@ fn read_exact(text: [u8]) -> Contents fails UnreadableLine | DamagedRecord {
   if not lines.rest.is_empty() { fail UnreadableLine { line: 9 } }
   if check != check_of(body).bytes { fail DamagedRecord {} }
 
+  prove every saved: Contents {
+    if is_in_order(saved.shorts) and text == record_text(saved) {
+      Contents { occupied, failed, masked, shorts, suspect, to_pull } == saved
+    }
+  } by {
+    prove occupied == saved.occupied
+    prove failed == saved.failed
+    prove masked == saved.masked
+    prove shorts == saved.shorts
+    prove suspect == saved.suspect
+    prove to_pull == saved.to_pull
+  }
+
   Contents { occupied, failed, masked, shorts, suspect, to_pull }
 }
 
@@ -138,15 +174,30 @@ type Lines { rest: [u8] }
 
 fn Lines.read_set(edit self, label: [u8]) -> SocketSet? {
   claim if result is some(set) { old @rest == line_text(label, set_text(set)) + @rest }
+  claim every set: SocketSet {
+    if (old @rest).starts_with(line_text(label, set_text(set))) { result == set }
+  }
 
   list = try @read_line(label)
   set = set_of(try parse_list(list))
+  prove every saved: SocketSet {
+    if list == set_text(saved) { set == saved }
+  } by {
+    sockets.equal_if_same_sockets(set, saved)
+  }
+
   if write_list(runs_of(set)).bytes == list { set } else { none }
 }
 
 fn Lines.read_shorts(edit self, label: [u8]) -> List<Socket>? {
   claim if result is some(shorts) {
     is_in_order(shorts) and old @rest == line_text(label, shorts_text(shorts)) + @rest
+  }
+
+  claim every shorts: List<Socket> {
+    if is_in_order(shorts) and (old @rest).starts_with(line_text(label, shorts_text(shorts))) {
+      result == shorts
+    }
   }
 
   list = try @read_line(label)
@@ -156,6 +207,11 @@ fn Lines.read_shorts(edit self, label: [u8]) -> List<Socket>? {
 
 fn Lines.read_check(edit self, label: [u8]) -> [u8]? {
   claim if result is some(check) { old @rest == line_text(label, check) + @rest }
+  claim every body: List<u8> {
+    if (old @rest).starts_with(line_text(label, check_text(body))) {
+      result is some(check) and check == check_text(body)
+    }
+  }
 
   check = try @read_line(label)
   if check.size == 8 and check.all(digit => digit is '0'..='9' | 'a'..='f') { check } else { none }
@@ -164,6 +220,11 @@ fn Lines.read_check(edit self, label: [u8]) -> [u8]? {
 // Moves past a line, and returns what's between its label and its line feed.
 fn Lines.read_line(edit self, label: [u8]) -> [u8]? {
   claim if result is some(value) { old @rest == line_text(label, value) + @rest }
+  claim every value: List<u8> {
+    if not value.has('\n') and (old @rest).starts_with(line_text(label, value)) {
+      result is some(found) and found == value
+    }
+  }
 
   (value, after) = (try @rest.strip_prefix(label)).cut('\n')
   @rest = try after
@@ -171,10 +232,26 @@ fn Lines.read_line(edit self, label: [u8]) -> [u8]? {
 }
 
 fn parse_list(list: [u8]) -> List<Run>? {
+  claim every runs: List<Run> {
+    if runs.size <= socket_count and list == list_text(runs) { result == runs }
+  }
+
   var runs = List<Run>()
   if list == "none" { return runs }
 
+  prove every saved: List<Run> {
+    if list == list_text(saved) { are_items(list.parts(','), saved) }
+  } by {
+    list_splits(saved)
+  }
+
   for item in list.split(',') {
+    invariant runs.size <= list.parts(',').size
+      and _rest.remaining() == list.parts(',')[runs.size..]
+    invariant every saved: List<Run> {
+      if list == list_text(saved) { runs == saved[..runs.size] }
+    }
+
     // A longer list has to repeat a socket, so a huge one needn't be read to its end.
     if runs.size == socket_count { return none }
     runs.push(try parse_run(item.strip_prefix(" ") else item))
@@ -184,13 +261,25 @@ fn parse_list(list: [u8]) -> List<Run>? {
 }
 
 fn parse_run(item: [u8]) -> Run? {
+  claim every run: Run {
+    if item == run_text(run) { result == run }
+  }
+
   (first, last) = item.cut('-')
   Run { first: try parse_socket(first), last: try parse_socket(last else first) }
 }
 
-fn parse_socket(digits: [u8]) -> Socket? { Socket.of(try digits.to_int()) }
+fn parse_socket(digits: [u8]) -> Socket? {
+  claim every socket: Socket {
+    if digits == signed_decimal(Int(socket)) { result == socket }
+  }
+
+  Socket.of(try digits.to_int())
+}
 
 fn set_of(runs: [Run]) -> SocketSet {
+  claim every socket: Socket { result.has(socket) == covers(runs, socket) }
+
   var set = SocketSet.empty()
   for run in runs {
     for number in Int(run.first)..Int(run.last) + 1 { set = set.including(Socket(number)) }
@@ -201,6 +290,10 @@ fn set_of(runs: [Run]) -> SocketSet {
 
 // Whether the shorts go by rising channel, and none is repeated.
 pub fn is_in_order(shorts: [Socket]) -> Bool {
+  claim if result { shorts.size <= socket_count } by {
+    pigeonhole_in_range(shorts, short => Int(short), 0, socket_count)
+  }
+
   every later in 0..shorts.size {
     every earlier in 0..later {
       shorts[earlier] != shorts[later] and shorts[earlier].channel() <= shorts[later].channel()
@@ -212,6 +305,8 @@ pub fn is_in_order(shorts: [Socket]) -> Bool {
 // The rest of this file is for proofs, and is never compiled.
 
 pub spec fn record_text(contents: Contents) -> List<u8> {
+  claim not result.has('\r')
+
   body_text(contents) + line_text("check: ", check_text(body_text(contents)))
 }
 
@@ -228,6 +323,10 @@ spec fn body_text(contents: Contents) -> List<u8> {
 spec fn line_text(label: [u8], value: [u8]) -> List<u8> { label + value + "\n" }
 
 spec fn check_text(body: [u8]) -> List<u8> {
+  opaque
+
+  claim result.size == 8 and every digit in result { digit is '0'..='9' | 'a'..='f' }
+
   codec.hex_of(big_endian_bytes(crc.crc32_of(0, body), 4)).bytes
 }
 
@@ -238,10 +337,49 @@ spec fn shorts_text(shorts: [Socket]) -> List<u8> {
 }
 
 spec fn list_text(runs: [Run]) -> List<u8> {
+  opaque
+
+  claim every byte in result { ' ' <= byte <= 'z' }
+
   if runs.size == 0 { "none" } else { runs.map(run_text).join(", ") }
 }
 
 spec fn run_text(run: Run) -> List<u8> {
+  claim result.size > 0 and every byte in result { byte is '0'..='9' | '-' }
+
   first = signed_decimal(Int(run.first))
   if run.first == run.last { first } else { first + "-" + signed_decimal(Int(run.last)) }
+}
+
+spec fn covers(runs: [Run], socket: Socket) -> Bool {
+  any run in runs { run.first <= socket <= run.last }
+}
+
+// Whether these are the runs' texts, each but the first with a space in front.
+spec fn are_items(items: [List<u8>], runs: [Run]) -> Bool {
+  items.size == runs.size and every at, run in runs {
+    items[at] == if at == 0 { run_text(run) } else { " " + run_text(run) }
+  }
+}
+
+proof fn list_splits(runs: [Run]) {
+  require runs.size > 0
+  decreases runs.size
+
+  claim are_items(list_text(runs).parts(','), runs) and list_text(runs) != "none"
+
+  last = runs.size - 1
+  if last == 0 {
+    parts_one(run_text(runs[0]), ',')
+  } else {
+    list_splits(runs[..last])
+    prove list_text(runs) == list_text(runs[..last]) + [','] + (" " + run_text(runs[last]))
+    parts_join(list_text(runs[..last]), ',', " " + run_text(runs[last]))
+  }
+}
+
+pub proof fn nothing_to_ignore(text: [u8]) {
+  require not text.has('\r')
+
+  claim text.replace("\r\n", "\n") == text and text.count_of('\r') == 0
 }

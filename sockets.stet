@@ -235,7 +235,7 @@ spec fn SocketSet.count_between(self, first: Int, end: Int) -> Int {
   }
 }
 
-proof fn equal_if_same_sockets(a: SocketSet, b: SocketSet) {
+pub proof fn equal_if_same_sockets(a: SocketSet, b: SocketSet) {
   require every socket: Socket { a.has(socket) == b.has(socket) }
 
   claim a == b
