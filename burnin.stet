@@ -537,6 +537,16 @@ pub fn Board.load(text: [u8]) -> Board fails UnreadableLine | DamagedRecord | Im
   // Nothing in a record is repaired, dropped or guessed at.
   claim if succeeds { result.save() == text.replace("\r\n", "\n") }
 
+  // A record that's cut short or has one character replaced is refused. A character is either one
+  // byte, or isn't ASCII.
+  claim every board: Board {
+    if record.is_cut_short(text, board.save()) or record.has_one_change(text, board.save()) {
+      fails
+    }
+  }
+
+  claim if text.any(byte => byte >= 0x80) { fails }
+
   proof if not text.has('\r') { record.nothing_to_ignore(text) }
   Board.from_contents(record.read(text))
 }

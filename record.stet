@@ -101,6 +101,18 @@ pub fn read(text: [u8]) -> Contents fails UnreadableLine | DamagedRecord {
     is_in_order(result.shorts) and record_text(result) == text.replace("\r\n", "\n")
   }
 
+  claim if succeeds {
+    every saved: Contents {
+      if is_in_order(saved.shorts) {
+        not is_cut_short(text, record_text(saved)) and not has_one_change(text, record_text(saved))
+      }
+    }
+  }
+
+  claim if succeeds {
+    every byte in text { byte < 0x80 }
+  }
+
   claim every contents: Contents {
     if is_in_order(contents.shorts)
         and text.replace("\r\n", "\n") == record_text(contents)
@@ -111,6 +123,19 @@ pub fn read(text: [u8]) -> Contents fails UnreadableLine | DamagedRecord {
 
   contents = read_exact(text.replace("\r\n", "\n"))
   if may_hide_a_byte(text) { fail DamagedRecord {} }
+
+  proof keeps_high_bytes(text)
+  proof if not text.has('\r') { nothing_to_ignore(text) }
+  prove every saved: Contents { not is_cut_short(text, record_text(saved)) } by {
+    a_cut_shows(saved, contents)
+  }
+
+  prove every saved: Contents {
+    not has_one_change(record_text(contents), record_text(saved))
+  } by {
+    a_change_shows(saved, contents)
+  }
+
   contents
 }
 
@@ -118,12 +143,24 @@ pub fn read(text: [u8]) -> Contents fails UnreadableLine | DamagedRecord {
 // always tell, since ignoring that byte may leave a shorter record that has the same check.
 fn may_hide_a_byte(text: [u8]) -> Bool {
   claim if result { text.count_of('\r') == 1 }
+  claim every saved: Contents {
+    if is_in_order(saved.shorts) and has_one_change(text, record_text(saved)) and text.has('\r') {
+      result
+    }
+  }
 
   at = text.find('\r') else return false
   if text[at + 1..].has('\r') { return false }
 
   var mended = copy text
   for byte in 0..256 {
+    invariant mended.size == text.size and mended == text.with_item_at(at, mended[at])
+    invariant every saved: Contents {
+      if is_in_order(saved.shorts) and has_one_change(text, record_text(saved)) {
+        byte <= record_text(saved)[at]
+      }
+    }
+
     mended[at] = u8(byte)
     _ = read_exact(mended) catch _ { continue }
     return true
@@ -306,6 +343,7 @@ pub fn is_in_order(shorts: [Socket]) -> Bool {
 
 pub spec fn record_text(contents: Contents) -> List<u8> {
   claim not result.has('\r')
+  claim every byte in result { byte < 0x80 }
 
   body_text(contents) + line_text("check: ", check_text(body_text(contents)))
 }
@@ -382,4 +420,73 @@ pub proof fn nothing_to_ignore(text: [u8]) {
   require not text.has('\r')
 
   claim text.replace("\r\n", "\n") == text and text.count_of('\r') == 0
+}
+
+pub spec fn is_cut_short(text: [u8], whole: [u8]) -> Bool {
+  text.size < whole.size and text == whole[..text.size]
+}
+
+// Whether the text is the original with exactly one byte replaced by another.
+pub spec fn has_one_change(text: [u8], original: [u8]) -> Bool {
+  text.size == original.size and any at in 0..text.size {
+    text[at] != original[at] and text == original.with_item_at(at, text[at])
+  }
+}
+
+// A record that's cut short has fewer than eight line feeds.
+proof fn a_cut_shows(saved: Contents, other: Contents) {
+  spec whole = record_text(saved)
+
+  claim not is_cut_short(record_text(other), whole)
+
+  has_eight_lines(saved)
+  has_eight_lines(other)
+  size = record_text(other).size
+  if size < whole.size {
+    prove whole == whole[..size] + whole[size..]
+    prove whole[size..].count_of('\n') > 0
+  }
+}
+
+proof fn has_eight_lines(contents: Contents) { claim record_text(contents).count_of('\n') == 8 }
+
+// A change to the first seven lines changes their CRC, and a change to the last line leaves them.
+proof fn a_change_shows(saved: Contents, other: Contents) {
+  claim not has_one_change(record_text(other), record_text(saved))
+
+  body = body_text(saved)
+  other_body = body_text(other)
+  prove every at in 0..record_text(saved).size {
+    if record_text(other).size == record_text(saved).size
+        and record_text(other) == record_text(saved).with_item_at(at, record_text(other)[at]) {
+      body == other_body
+    }
+  } by {
+    prove body.size == other_body.size
+    if at < body.size {
+      prove other_body == body.with_item_at(at, other_body[at])
+      prove check_text(body) == check_text(other_body)
+      same_check_same_crc(body, other_body)
+      crc.crc32_shows_change(0, body, at, other_body[at])
+    }
+  }
+}
+
+proof fn same_check_same_crc(a: [u8], b: [u8]) {
+  require check_text(a) == check_text(b)
+
+  claim crc.crc32_of(0, a) == crc.crc32_of(0, b)
+
+  codec.hex_round_trip(big_endian_bytes(crc.crc32_of(0, a), 4))
+  codec.hex_round_trip(big_endian_bytes(crc.crc32_of(0, b), 4))
+}
+
+proof fn keeps_high_bytes(text: [u8]) {
+  decreases text.size
+
+  claim every byte in text {
+    if byte >= 0x80 { text.replace("\r\n", "\n").has(byte) }
+  }
+
+  if text.find_bytes("\r\n") is some(at) { keeps_high_bytes(text[at + 2..]) }
 }
