@@ -76,7 +76,6 @@ fn runs_of(set: SocketSet) -> List<Run> {
   var runs = List<Run>()
   listed = set.list()
   for at, socket in listed {
-    invariant runs.size <= at
     invariant every run in runs { run.first <= run.last }
     invariant every other: Socket { covers(runs, other) == listed[..at].has(other) }
 
@@ -154,7 +153,6 @@ fn may_hide_a_byte(text: [u8]) -> Bool {
 
   var mended = copy text
   for byte in 0..256 {
-    invariant mended.size == text.size and mended == text.with_item_at(at, mended[at])
     invariant every saved: Contents {
       if is_in_order(saved.shorts) and has_one_change(text, record_text(saved)) {
         byte <= record_text(saved)[at]
@@ -407,9 +405,7 @@ proof fn list_splits(runs: [Run]) {
   claim are_items(list_text(runs).parts(','), runs) and list_text(runs) != "none"
 
   last = runs.size - 1
-  if last == 0 {
-    parts_one(run_text(runs[0]), ',')
-  } else {
+  if last > 0 {
     list_splits(runs[..last])
     prove list_text(runs) == list_text(runs[..last]) + [','] + (" " + run_text(runs[last]))
     parts_join(list_text(runs[..last]), ',', " " + run_text(runs[last]))
@@ -440,12 +436,9 @@ proof fn a_cut_shows(saved: Contents, other: Contents) {
   claim not is_cut_short(record_text(other), whole)
 
   has_eight_lines(saved)
-  has_eight_lines(other)
+  has_eight_lines(other)  // The prover can find this, but it's half of the reason.
   size = record_text(other).size
-  if size < whole.size {
-    prove whole == whole[..size] + whole[size..]
-    prove whole[size..].count_of('\n') > 0
-  }
+  if size < whole.size { prove whole[size..].count_of('\n') > 0 }
 }
 
 proof fn has_eight_lines(contents: Contents) { claim record_text(contents).count_of('\n') == 8 }
@@ -462,11 +455,11 @@ proof fn a_change_shows(saved: Contents, other: Contents) {
       body == other_body
     }
   } by {
-    prove body.size == other_body.size
     if at < body.size {
       prove other_body == body.with_item_at(at, other_body[at])
-      prove check_text(body) == check_text(other_body)
       same_check_same_crc(body, other_body)
+
+      // But two texts that differ in just one byte never have the same CRC.
       crc.crc32_shows_change(0, body, at, other_body[at])
     }
   }
