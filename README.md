@@ -139,6 +139,9 @@ These hold for every board and every call:
 - The report has all sixteen channels, in order. Each has its cause, and the number of its eight sockets that are occupied, failed, masked, shorted, usable, suspect and to pull. Its log line shows each number beside its own label, and leaves out each of the last two if it's 0.
 - The report's occupied and to-pull counts add up to the parts on the board, and its usable counts to the largest lot that fits. A channel with a short always shows a cause, and no usable sockets.
 - A set's `list()` has each of its sockets once, in rising order.
+- Saving any board and loading its record gives an equal board, and so does loading a copy that has a carriage return before two or more of its line feeds. Equal boards have the same record.
+- Whatever the text, loading either refuses it, or gives a board that saves as that same text, apart from carriage returns before line feeds. Such a board has no occupied socket that's failed or masked, no part in a down channel that isn't suspect, no suspect socket that isn't occupied, and no part to pull in a socket that isn't failed.
+- A record is refused if it's as it was saved, except that it's cut short or has one character replaced by another.
 - Every call ends, and nothing in the package can panic. Each of the board's calls takes any board, and any argument of the right type.
 
 A method that's added to `Board` later has to prove some of these too. Unless burnin.stet lists it as an exception, it can't add a part, or take a part, a mask, a failure or a short off the record. Even an exception can't put a part in a masked or failed socket or in a channel that's down, clear two shorts at once, reorder a channel's shorts, or lift a suspect mark from a socket that's still occupied.
@@ -147,16 +150,22 @@ Every function that makes or changes a board, even one that returns a new one, h
 
 ### Where the proofs stop
 - They're about the record. They can't tell whether every short was reported, whether each was repaired before it was cleared, or whether a failed socket's part was really pulled.
+- Other damage to a record, such as two changed characters, or one in a copy that has carriage returns, could get past the check, about once in four billion times.
 - They take `has` as the meaning of "in a set", and rely on the claims of Stet's standard library, which are proved separately.
 - The rules on later methods don't bind a function in burnin.stet that isn't a method on `edit self`, or a caller that replaces a whole board with another. Such a function is only judged by the board that it leaves, so it could still drop a part or a short, or add a part to a channel that's down if it also marked that part as suspect.
 
 ## What's checked at run time
-`Socket(n)`, `Channel(n)` and a count that's passed as an `Int` are checked in the caller's code, and panic there if they're out of range. Use `Socket.of(n)` and the like for a number from outside. The package itself has no checks left to run.
+`Socket(n)`, `Channel(n)` and a count that's passed as an `Int` are checked in the caller's code, and panic there if they're out of range. Use `Socket.of(n)` and the like for a number from outside. The package's own checks are all proved never to fail.
+
+Loading writes each list out again, and refuses the line unless the two match. That check on every call is what rules out a second spelling of a list.
 
 ## What's only tested
-- The wording of the three failures, and the demo's output, are tested by examples. A printed set is tested at every size.
+- The wording of the failures, and the demo's output, are tested by examples. A printed set is tested at every size.
+- That a record has the form above, with each list under its own label, is tested by examples and against the model. So is which failure a refused text gets, and the line, socket and fault that it names.
+- That a record with just one carriage return loads is tested by examples.
+- demo/restart.tests runs the example of a restart with a kill, a power cut or a failing disk at each step, and with two copies at once. test/readme.sh builds it as it's shown here, and runs it on real files.
 - That two boards with the same shorts in the same order are equal, however they got there, is tested on generated runs.
 - test/misuse.sh checks that the compiler refuses a socket in place of a channel or the reverse, a literal that's out of range, and a caller's write to a board's fields.
 - test/new_function.sh adds functions that would fill a down channel to a copy of the package, and checks that the proofs refuse them.
 
-Beside the proofs, tests/model.tests compares a board and its report with a plain model of the spec, over generated runs of changes. That catches a slip that the code and a claim share.
+Beside the proofs, tests/model.tests compares a board, its report and its record with a plain model of the spec, over generated runs of changes. That catches a slip that the code and a claim share.

@@ -336,8 +336,8 @@ pub fn is_in_order(shorts: [Socket]) -> Bool {
   }
 }
 
-// ## The form
-// The rest of this file is for proofs, and is never compiled.
+// ## Proofs
+// The rest of this file is never compiled. It starts with the form of a record, for claims to use.
 
 pub spec fn record_text(contents: Contents) -> List<u8> {
   claim not result.has('\r')
