@@ -1,10 +1,10 @@
 # Notes
 
 ## Open question
-**May a carriage return hide a damaged record?** The ticket ignores one before a line feed, and also refuses any saved record that has one character replaced. These clash when a carriage return replaces a line's last digit, and the shorter record happens to have the same check. That's so for about one such line in four billion, and it can turn "shorted: 127" into "shorted: 12", which brings channel 15 back up. Rule 13 wins for now: a text with just one carriage return is refused as damaged if another byte in its place would also make an intact record. The cost is that the shorter record is refused too, if it's really been given just that one carriage return. A second version of the form could end each line with a fixed character, and wouldn't have the clash.
+**Does a suspect part stay suspect when it's moved?** The ticket on moves doesn't say. For now the mark goes with the part, even into a channel that never shorted, since otherwise a move would let that part ship as a good one. Rule 10 is worded that way.
 
 ## Rules that must always hold
-1. A part is never placed in a socket that's masked or failed or that already holds a part, or anywhere in a channel that holds a shorted socket.
+1. A part is never placed in, or moved to, a socket that's masked or failed or that already holds a part, or anywhere in a channel that holds a shorted socket.
 2. No socket is both occupied and failed or masked.
 3. Asking to place n parts on a board with at least n usable sockets places exactly n.
 4. Asking for more than are usable places none, and reports how many are free.
@@ -13,10 +13,12 @@
 7. Every part that's placed is in exactly one of `occupied` and `to_pull` until it's unloaded. It moves to `to_pull` when its own socket fails, and that failure can't be cleared until it's unloaded.
 8. A mask, a failure or a short stays on the record until it's lifted.
 9. The log gives every channel's true counts and its cause, in order, each under its own label.
-10. A socket is suspect exactly when it's occupied by a part that was there when a short was reported in its channel.
+10. A socket is suspect exactly when it's occupied by a part that was in a channel when a short was reported there, wherever that part has been moved since.
 11. Saving any board and loading its record gives an equal board. Equal boards have the same record.
 12. Whatever the text, loading either refuses it, or gives a board that keeps all of a board's rules and saves as that same text, apart from carriage returns before line feeds. It never repairs a record.
 13. A saved record that's cut short, or has any one character replaced by another, is refused.
+14. A move never adds a part or loses one, and leaves every other part where it was.
+15. A refused move changes nothing.
 
 ## Other rules
 - Repeating a mask, a failure or a short changes nothing more, and nor does lifting one that isn't there.
@@ -26,6 +28,7 @@
 - A short in a masked or failed socket still takes its channel down.
 - A shorted socket isn't also failed, so clearing its short restores it too.
 - A socket may be in several of a channel's counts, as when it's both masked and failed, so they needn't add up to eight.
+- A part can be moved out of a channel that's down, but not to another socket of that channel.
 - The board doesn't know which lot a part belongs to. Unloading a set of sockets takes out whatever parts they hold now.
 - Only one carriage return is ignored before each line feed. Any other, or a byte order mark, makes its line unreadable.
 - A check that isn't eight lowercase hex digits makes line 8 unreadable, and isn't reported as damage.
