@@ -37,6 +37,7 @@ demo/main.stet follows a board through a whole run. A `Board` is a plain value i
 | `mask(socket)`, `unmask(socket)` | Takes a socket out of use for maintenance, or puts it back. Masking fails with `SocketOccupied` if the socket is occupied. One that's in `to_pull` can be masked. |
 | `place(count)` | Fills the usable sockets with the lowest numbers, and returns them. If there are too few, it places nothing and fails with `NotEnoughSockets { wanted, free }`. |
 | `plan(count)` | Gives the answer that `place` would, and changes nothing. |
+| `move(from, to)` | Moves one part to another socket, in any channel. A suspect part stays suspect. It fails with `SocketNotOccupied { socket }` if `from` isn't in `occupied`, or else with `SocketNotUsable { socket }` if `to` isn't in `usable()`, and then changes nothing. So it never swaps parts, or moves one to the socket that it's in. |
 | `unload(sockets)` | Takes the parts out of a set of sockets, and returns those that held one, whether they were in `occupied` or in `to_pull`. |
 | `report_failure(socket)` | Marks a socket as failed. Returns true if it was occupied, and then it moves from `occupied` to `to_pull`. |
 | `clear_failure(socket)` | Records that a failed socket has been repaired. While the socket is in `to_pull`, it changes nothing and fails with `PartNotPulled { socket }`. |
@@ -45,7 +46,7 @@ demo/main.stet follows a board through a whole run. A `Board` is a plain value i
 | `cause(channel)` | Returns the earliest reported of the channel's shorts that are still on the record, or none if the channel is up. `shorted.in_channel(channel)` has them all. |
 | `counts(channel)`, `report()` | Returns one channel's counts, or all sixteen. Each prints as a line for the log. |
 | `save()`, `Board.load(text)` | Returns the board's record as text, or gives the board that a record describes. |
-| `suspect` | The `SocketSet` of occupied sockets whose parts sat through a short, so check it before you unload. A socket leaves it when it's unloaded or fails, and not when the short is cleared. |
+| `suspect` | The `SocketSet` of occupied sockets whose parts sat through a short, so check it before you unload. A socket leaves it when it's unloaded or fails, and not when the short is cleared. If a part is moved, its mark goes with it. |
 | `to_pull` | The `SocketSet` of failed sockets that still hold a part. Only `unload` takes a socket out of it. |
 | `occupied`, `failed`, `masked`, `shorted`, `down()`, `usable()` | Each is a `SocketSet`. `down()` is every socket of the channels that have a short, and `usable()` is those that could take a part now. |
 

@@ -82,31 +82,37 @@ pub type Board {
   }
 
   // A part that lands on another leaves `occupied` as it was, so the rule above can't see it. Only
-  // list a method here if it claims, as `place` does, that each socket it fills was empty.
-  claim every method except [place] { (old @occupied).has_all(@occupied) }
+  // list a method here if it claims, as these do, that each socket it fills was empty.
+  claim every method except [place, move] { (old @occupied).has_all(@occupied) }
 
   // A part, a mask, a failure or a short leaves the record only by a call that's meant to remove
   // it.
-  claim every method except [unload, report_failure] { @occupied.has_all(old @occupied) }
+  claim every method except [unload, report_failure, move] { @occupied.has_all(old @occupied) }
   claim every method except [unload] { @to_pull.has_all(old @to_pull) }
   claim every method except [unmask] { @masked.has_all(old @masked) }
   claim every method except [clear_failure] { @failed.has_all(old @failed) }
   claim every method except [clear_short] { @shorted.has_all(old @shorted) }
 
-  // Only unloading loses a part, and a part to pull is always one that was placed.
-  claim every method except [unload] { @occupied.union(@to_pull).has_all(old @occupied) }
+  // Only unloading loses a part, and a part to pull is always one that was placed. `move` claims
+  // that the part it takes out is in its new socket.
+  claim every method except [unload, move] { @occupied.union(@to_pull).has_all(old @occupied) }
   claim every method { (old @occupied).union(old @to_pull).has_all(@to_pull) }
 
   // A part becomes suspect when its channel gets a short, and stays so for as long as its socket is
-  // occupied. No other part is suspect.
+  // occupied. No other part that stays in its socket is suspect.
   claim every method {
     every socket: Socket {
-      @suspect.has(socket)
-        == (@occupied.has(socket)
-          and ((old @suspect).has(socket)
-            or @shorted.difference(old @shorted).touches(socket.channel())))
+      if (old @occupied).has(socket) {
+        @suspect.has(socket)
+          == (@occupied.has(socket)
+            and ((old @suspect).has(socket)
+              or @shorted.difference(old @shorted).touches(socket.channel())))
+      }
     }
   }
+
+  // A new part isn't suspect. `move` claims that a part takes its mark with it.
+  claim every method except [move] { (old @occupied).has_all(@suspect) }
 
   // Each short needs its own repair, so no call takes two of them off the record.
   claim every method {
@@ -166,6 +172,18 @@ NotEnoughSockets is Shown {
   fn text(self) -> Text {
     "can't place {@wanted.with_noun("part", "parts")} with {@free.with_noun("socket", "sockets")} free"
   }
+}
+
+pub data SocketNotOccupied { socket: Socket }
+
+SocketNotOccupied is Shown {
+  fn text(self) -> Text { "socket {@socket} isn't occupied" }
+}
+
+pub data SocketNotUsable { socket: Socket }
+
+SocketNotUsable is Shown {
+  fn text(self) -> Text { "socket {@socket} can't take a part" }
 }
 
 // The ways in which a socket can break a board's rules.
@@ -355,6 +373,36 @@ pub fn Board.place(edit self, count: Size) -> SocketSet fails NotEnoughSockets {
   proof sockets.sizes_add_up(@occupied, lot)
   @occupied = @occupied.union(lot)
   lot
+}
+
+// Moves the part in an occupied socket to a usable one. A suspect part stays suspect.
+pub fn Board.move(edit self, from: Socket, to: Socket) fails SocketNotOccupied | SocketNotUsable {
+  claim if not (old @occupied).has(from) {
+    fails SocketNotOccupied { socket } and socket == from
+  } else if not (old self).is_usable(to) {
+    fails SocketNotUsable { socket } and socket == to
+  } else {
+    succeeds
+  }
+
+  claim if fails { self == old self }
+  claim if succeeds {
+    self == Board {
+      ..old self,
+      occupied: (old @occupied).excluding(from).including(to),
+      suspect: if (old @suspect).has(from) {
+        (old @suspect).excluding(from).including(to)
+      } else {
+        old @suspect
+      },
+    }
+  }
+
+  if not @occupied.has(from) { fail SocketNotOccupied { socket: from } }
+  if not @usable().has(to) { fail SocketNotUsable { socket: to } }
+
+  @occupied = @occupied.excluding(from).including(to)
+  if @suspect.has(from) { @suspect = @suspect.excluding(from).including(to) }
 }
 
 // Takes the parts out of these sockets, failed or not, and returns the sockets that held one.

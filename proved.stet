@@ -12,6 +12,7 @@ pub type Change =
   | report_short(Socket)
   | clear_short(Socket)
   | place(Size)
+  | move(Socket, Socket)
   | unload(SocketSet)
 
 pub fn make_any_change(edit board: Board, change: Change) {
@@ -25,6 +26,7 @@ pub fn make_any_change(edit board: Board, change: Change) {
     :report_short(socket) => _ = board.report_short(socket)
     :clear_short(socket) => board.clear_short(socket)
     :place(count) => _ = board.place(count)
+    :move(from, to) => board.move(from, to)
     :unload(chosen) => _ = board.unload(chosen)
   }
 }
