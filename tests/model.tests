@@ -1,6 +1,7 @@
 // Compares a Board with a plain model that's written from the spec, and uses no masks.
 import burnin {
-  Board, Channel, ChannelCounts, NotEnoughSockets, PartNotPulled, Socket, SocketOccupied, SocketSet,
+  Board, Channel, ChannelCounts, NotEnoughSockets, PartNotPulled, Socket, SocketNotOccupied,
+  SocketNotUsable, SocketOccupied, SocketSet,
 }
 import crc
 
@@ -84,6 +85,13 @@ type LotSize = Int where 0 <= it <= 130
 type Offset = Int where 0 <= it < 8
 type Target = anywhere(Socket) | nearby(Offset)
 
+fn Target.after(self, number: Int) -> Int {
+  match self {
+    :anywhere(socket) => Int(socket)
+    :nearby(offset) => number / 8 * 8 + offset
+  }
+}
+
 type Action =
   | mask
   | unmask
@@ -93,6 +101,7 @@ type Action =
   | clear_short
   | unload(List<Socket>)
   | place(LotSize)
+  | move(Target)
 
 fn act(edit board: Board, edit model: Model, action: Action, number: Int) {
   socket = Socket(number)
@@ -147,6 +156,19 @@ fn act(edit board: Board, edit model: Model, action: Action, number: Int) {
         expect board.place(count) fails NotEnoughSockets { wanted: count, free: usable.size }
       }
     }
+    :move(target) => {
+      to = target.after(number)
+      destination = Socket(to)
+      if not model.occupied.has(number) {
+        expect board.move(socket, destination) fails SocketNotOccupied { socket }
+      } else if not model.usable().has(to) {
+        expect board.move(socket, destination) fails SocketNotUsable { socket: destination }
+      } else {
+        board.move(socket, destination)
+        model.occupied = model.occupied.map(part => if part == number { to } else { part })
+        model.suspect = model.suspect.map(part => if part == number { to } else { part })
+      }
+    }
   }
 }
 
@@ -178,11 +200,7 @@ fn expect_same(board: Board, model: Model) {
 test "a board agrees with the model after every step" (steps: List<(Action, Target)>) {
   var board = Board.new(), model = Model {}, number = 0
   for (action, target) in steps {
-    number = match target {
-      :anywhere(socket) => Int(socket)
-      :nearby(offset) => number / 8 * 8 + offset
-    }
-
+    number = target.after(number)
     act(edit board, edit model, action, number)
     expect_same(board, model)
   }
@@ -210,6 +228,30 @@ test "a channel's shorts agree with the model" (channel: Channel, steps: List<(B
     var rebuilt = Board.new()
     for number in model.shorts { _ = rebuilt.report_short(Socket(number)) }
     expect board == rebuilt
+  }
+}
+
+// The runs above seldom move a suspect part, so this tries sockets in each state at both ends.
+test "every move among four channels agrees with the model" {
+  var board = Board.new(), model = Model {}
+  act(edit board, edit model, :place(128), 0)
+
+  // Channels 6 to 9 each get two good parts, one to pull, and a failed and a masked socket.
+  for first in 48..80 by 8 {
+    for offset in 3..8 { act(edit board, edit model, :unload([]), first + offset) }
+    for offset in 2..4 { act(edit board, edit model, :report_failure, first + offset) }
+    act(edit board, edit model, :mask, first + 4)
+  }
+
+  // Channel 7 is down, and channel 8 was.
+  for short in [63, 64] { act(edit board, edit model, :report_short, short) }
+  act(edit board, edit model, :clear_short, 64)
+
+  from = each(48..80)
+  for to in 48..80 {
+    var moved = copy board, moved_model = copy model
+    act(edit moved, edit moved_model, :move(:anywhere(Socket(to))), from)
+    expect_same(moved, moved_model)
   }
 }
 
