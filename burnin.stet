@@ -398,9 +398,18 @@ pub fn Board.move(edit self, from: Socket, to: Socket) fails SocketNotOccupied |
     }
   }
 
+  // No part is added or lost, none lands on another, and no suspect part becomes a good one.
+  claim @occupied.size() == (old @occupied).size() and @to_pull == old @to_pull
+  claim @suspect.size() == (old @suspect).size()
+  claim every other: Socket {
+    if other != from and (old @occupied).has(other) { @occupied.has(other) }
+  }
+
   if not @occupied.has(from) { fail SocketNotOccupied { socket: from } }
   if not @usable().has(to) { fail SocketNotUsable { socket: to } }
 
+  proof sockets.size_after_move(@occupied, from, to)
+  proof if @suspect.has(from) { sockets.size_after_move(@suspect, from, to) }
   @occupied = @occupied.excluding(from).including(to)
   if @suspect.has(from) { @suspect = @suspect.excluding(from).including(to) }
 }

@@ -287,6 +287,15 @@ pub proof fn sizes_add_up(a: SocketSet, b: SocketSet) {
   ones_add_up(a.bits.high, b.bits.high)
 }
 
+pub proof fn size_after_move(set: SocketSet, from: Socket, to: Socket) {
+  require set.has(from), not set.has(to)
+
+  claim set.excluding(from).including(to).size() == set.size()
+
+  one_more_socket(set, from, 0, socket_count)
+  one_more_socket(set.excluding(from), to, 0, socket_count)
+}
+
 // Adding or removing a socket changes its own channel's count by one at most, and no other's.
 pub proof fn counts_with_and_without(set: SocketSet, socket: Socket) {
   claim every channel: Channel {
