@@ -129,13 +129,15 @@ A carriage return just before a line feed is ignored, by the check too. There's 
 
 ## What's proved
 These hold for every board and every call:
-- A part is never placed in a socket that's masked or failed or that already holds a part, or anywhere in a channel that holds a shorted socket.
+- A part is never placed in, or moved to, a socket that's masked or failed or that already holds a part, or anywhere in a channel that holds a shorted socket.
 - No socket is both occupied and failed or masked.
 - Asking for n parts when at least n sockets are usable places exactly n, in the lowest of them. Asking for more changes nothing, and reports how many are free.
 - A short takes down its own channel and no other. The channel's cause is the earliest reported of the shorts that it still has, and repeating a short changes nothing.
 - Clearing a short takes just that one off the record, and changes nothing if the socket has none. The channel stays down until its last short is cleared, which restores exactly those of its sockets that aren't masked, failed or occupied. The other channels are left alone.
-- A socket is suspect exactly when it's occupied by a part that was there when a short was reported in its channel.
+- A socket is suspect exactly when it's occupied by a part that was in a channel when a short was reported there, wherever that part has been moved since.
 - Every part that's placed is in exactly one of `occupied` and `to_pull` until it's unloaded, and it only moves to `to_pull` when its own socket fails.
+- A move is made exactly when its first socket is occupied and its second is usable. It empties the first and fills the second, carries over any suspect mark, and changes nothing else. So it never adds a part or loses one, and leaves every other part where it was.
+- A refused move changes nothing. It names the first socket if that isn't occupied, and otherwise the second.
 - Masking is refused exactly when the socket is occupied, and clearing a failure exactly when it has a part to pull. Each refusal names that socket, and changes nothing.
 - The report has all sixteen channels, in order. Each has its cause, and the number of its eight sockets that are occupied, failed, masked, shorted, usable, suspect and to pull. Its log line shows each number beside its own label, and leaves out each of the last two if it's 0.
 - The report's occupied and to-pull counts add up to the parts on the board, and its usable counts to the largest lot that fits. A channel with a short always shows a cause, and no usable sockets.
