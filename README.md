@@ -128,34 +128,46 @@ A record has exactly eight lines, each ending in a line feed:
 A carriage return just before a line feed is ignored, by the check too. There's one rare exception. If a text has just one carriage return, and another byte in its place would also make an intact record, it may have overwritten that byte, so the text is refused as damaged.
 
 ## What's proved
-These hold for every board and every call:
+These hold for every board and every call. Every call also ends, nothing in the package can panic, and each of the board's calls takes any argument of the right type.
+
+Parts:
 - A part is never placed in, or moved to, a socket that's masked or failed or that already holds a part, or anywhere in a channel that holds a shorted socket.
 - No socket is both occupied and failed or masked.
 - Asking for n parts when at least n sockets are usable places exactly n, in the lowest of them. Asking for more changes nothing, and reports how many are free.
-- A short takes down its own channel and no other. The channel's cause is the earliest reported of the shorts that it still has, and repeating a short changes nothing.
-- Clearing a short takes just that one off the record, and changes nothing if the socket has none. The channel stays down until its last short is cleared, which restores exactly those of its sockets that aren't masked, failed or occupied. The other channels are left alone.
-- A socket is suspect exactly when it's occupied by a part that was in a channel when a short was reported there, wherever that part has been moved since.
-- Every part that's placed is in exactly one of `occupied` and `to_pull` until it's unloaded, and it only moves to `to_pull` when its own socket fails.
-- A move is made exactly when its first socket is occupied and its second is usable. It empties the first and fills the second, carries over any suspect mark, and changes nothing else. So it never adds a part or loses one, and leaves every other part where it was.
+- Every part that's placed is in exactly one of `occupied` and `to_pull` until it's unloaded, and it only goes to `to_pull` when its own socket fails.
+- A move is made exactly when its first socket is occupied and its second is usable. It empties the first and fills the second, carries over any suspect mark, and changes nothing else. So it never adds a part or loses one.
 - A refused move changes nothing. It names the first socket if that isn't occupied, and otherwise the second.
 - Masking is refused exactly when the socket is occupied, and clearing a failure exactly when it has a part to pull. Each refusal names that socket, and changes nothing.
-- The report has all sixteen channels, in order. Each has its cause, and the number of its eight sockets that are occupied, failed, masked, shorted, usable, suspect and to pull. Its log line shows each number beside its own label, and leaves out each of the last two if it's 0.
+
+Shorts:
+- A short takes down its own channel and no other. The channel's cause is the earliest reported of the shorts that it still has, and repeating a short changes nothing.
+- Clearing a short removes just that one, and changes nothing if the socket has none. The channel stays down until its last short is cleared, which restores exactly those of its sockets that aren't masked, failed or occupied. The other channels are left alone.
+- Reporting a short makes every occupied socket of its channel suspect, and no other part ever becomes so. A part stays suspect, wherever it's moved, until it's unloaded or its socket fails.
+
+The log:
+- The report has all sixteen channels, in order. Each has its cause, and how many of its sockets are occupied, failed, masked, shorted, usable, suspect and to pull. Its log line shows each number beside its own label, and leaves out each of the last two if it's 0.
 - The report's occupied and to-pull counts add up to the parts on the board, and its usable counts to the largest lot that fits. A channel with a short always shows a cause, and no usable sockets.
 - A set's `list()` has each of its sockets once, in rising order.
-- Saving any board and loading its record gives an equal board, and so does loading a copy that has a carriage return before two or more of its line feeds. Equal boards have the same record.
-- Whatever the text, loading either refuses it, or gives a board that saves as that same text, apart from carriage returns before line feeds. Such a board has no occupied socket that's failed or masked, no part in a down channel that isn't suspect, no suspect socket that isn't occupied, and no part to pull in a socket that isn't failed.
-- A record is refused if it's as it was saved, except that it's cut short or has one character replaced by another.
-- Every call ends, and nothing in the package can panic. Each of the board's calls takes any board, and any argument of the right type.
 
-A method that's added to `Board` later has to prove some of these too. Unless burnin.stet lists it as an exception, it can't add a part, or take a part, a mask, a failure or a short off the record. Even an exception can't put a part in a masked or failed socket or in a channel that's down, clear two shorts at once, reorder a channel's shorts, or lift a suspect mark from a socket that's still occupied.
-
-Every function that makes or changes a board, even one that returns a new one, has to leave it so that no occupied socket is masked or failed, every socket in `to_pull` is failed, and every occupied socket of a channel that's down is suspect.
+Saving and loading:
+- Saving any board and loading its record gives an equal board. So does loading a copy that has a carriage return before two or more of its line feeds. Equal boards have the same record.
+- Whatever the text, loading either refuses it, or gives a board that saves as that same text, apart from carriage returns before line feeds. That board never has any of the five faults in the table above.
+- If a saved record is cut short, or has one character replaced by another, and is otherwise untouched, it's refused.
 
 ### Where the proofs stop
-- They're about the record. They can't tell whether every short was reported, whether each was repaired before it was cleared, or whether a failed socket's part was really pulled.
-- Other damage to a record, such as two changed characters, or one in a copy that has carriage returns, could get past the check, about once in four billion times.
-- They take `has` as the meaning of "in a set", and rely on the claims of Stet's standard library, which are proved separately.
-- The rules on later methods don't bind a function in burnin.stet that isn't a method on `edit self`, or a caller that replaces a whole board with another. Such a function is only judged by the board that it leaves, so it could still drop a part or a short, or add a part to a channel that's down if it also marked that part as suspect.
+- The board only knows what it's told, in the order that it's told. The proofs can't tell whether every short was reported and really repaired, or whether a part was really pulled. A part that's moved out of a channel before its short is reported isn't suspect, and nor is one that's unloaded and placed again.
+- Other damage to a record could get past the check, about once in four billion times. That includes a character that's lost or added, two that are changed, or one that's changed in a copy that has carriage returns.
+- Storing the record isn't proved, so the example of a restart is only tested.
+- The proofs trust a set's `has` to say which sockets are in it, and rely on Stet's standard library, which is proved separately.
+
+### If you add to the package
+No new function can make a board that has any of the five faults.
+
+A new method of `Board` that takes `edit self` has to prove more:
+- It can't put a part in a masked or failed socket or in a channel that's down, clear two shorts at once, reorder a channel's shorts, or lift a suspect mark from a socket that's still occupied.
+- It can't add a part, or remove a part, a mask, a failure or a short, unless burnin.stet lists it as an exception.
+
+Those two rules don't bind other code, such as a method that returns a new board, or a caller that replaces a whole board with another. Such code could drop a part, a mask or a short. In burnin.stet, it could also add a part to a channel that's down, if it marked that part as suspect.
 
 ## What's checked at run time
 `Socket(n)`, `Channel(n)` and a count that's passed as an `Int` are checked in the caller's code, and panic there if they're out of range. Use `Socket.of(n)` and the like for a number from outside. The package's own checks are all proved never to fail.
