@@ -75,3 +75,31 @@ cp damaged.txt a/board.txt
 ln -s ../a/board.txt b/board.txt
 same "$(run_in b)" '1: error: the record is damaged'
 cmp a/board.txt damaged.txt
+
+# However two folders reach one record, and whatever it's called, their runs take turns.
+routes='a linked_folder b c absolute by_linked_folder roundabout'
+for file in board.txt oven-3.txt; do
+  for one in $routes; do
+    for other in $routes; do
+      begin "runs in $one and $other, which share $file"
+      same "$(run_in a)" "$new_board"
+      if [ "$file" != board.txt ]; then
+        mv a/board.txt "a/$file"
+        ln -s "$file" a/board.txt
+      fi
+
+      mkdir -p absolute by_linked_folder roundabout deep/down
+      ln -s a linked_folder
+      ln -s deep/down shortcut
+      ln -s "../a/$file" b/board.txt
+      ln -s ../b/board.txt c/board.txt
+      ln -s "$PWD/a/$file" absolute/board.txt
+      ln -s "../linked_folder/$file" by_linked_folder/board.txt
+      ln -s "./../shortcut/../../a/./$file" roundabout/board.txt
+      links=$(find . -type l | sort)
+
+      twelve_take_turns "a/$file" "$one" "$other" "$other"
+      same "$(find . -type l | sort)" "$links"
+    done
+  done
+done
