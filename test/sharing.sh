@@ -76,6 +76,11 @@ ln -s ../a/board.txt b/board.txt
 same "$(run_in b)" '1: error: the record is damaged'
 cmp a/board.txt damaged.txt
 
+begin 'a folder that a group shares'
+same "$(umask 002; run_in a)" "$new_board"
+same "$(umask 002; run_in a)" "$(given 10)"
+same "$(find a -type f ! -perm -g=rw)" ''
+
 # However two folders reach one record, and whatever it's called, their runs take turns.
 routes='a linked_folder b c absolute by_linked_folder roundabout'
 for file in board.txt oven-3.txt; do
