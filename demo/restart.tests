@@ -1,6 +1,8 @@
 // Runs README.md's example on a simulated machine. test/readme.sh checks that it's the same code.
+import file_details
+import io
 import server/scenarios {
-  CommandResult, check_all_or_nothing, check_concurrent, read_file, run_command,
+  CommandResult, check_all_or_nothing, check_concurrent, main_host, read_file, run_command,
 }
 
 // Returns the record of a board whose channel 1 is down, and that has this many parts.
@@ -41,4 +43,31 @@ test "a kill, a power cut or a failing disk leaves the old record or the new one
 
 test "two copies at once act as if one ran after the other" with scenarios {
   with_record(record_with(3), () => check_concurrent("", ""))
+}
+
+// The simulated machine has one user. To stand in for a second, this takes away all access to each
+// file that the group couldn't read and write.
+fn change_technician() {
+  main_host().run_function(() => {
+    for name in io.list_names(".") {
+      file: Path = "./{name}"
+      if file_details.metadata(file, true) is some(found) and found.mode & 0o060 != 0o060 {
+        file_details.chmod(file, 0)
+      }
+    }
+  })
+}
+
+test "however a run ends, whoever can use the record can run next" with scenarios {
+  umask = each(0o002, 0o077)
+  with_record(record_with(3), () => {
+    main_host().run_function(() => file_details.chmod("board.txt", 0o664))
+    main_host().edit_disk(disk => { disk.default_umask = umask })
+    _ = simulate(() => run_command(""))
+
+    change_technician()
+    parts = Board.load(read_file("board.txt") else "").occupied.size()
+    expect run_command("").exit_code == 0
+    expect read_file("board.txt") == record_with(parts + 10)
+  })
 }
