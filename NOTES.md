@@ -3,6 +3,8 @@
 ## Open question
 **Does a suspect part stay suspect when it's moved?** The ticket on moves doesn't say. For now the mark goes with the part, even into a channel that never shorted, since otherwise a move would let that part ship as a good one. Rule 10 is worded that way.
 
+**Do labs run the restart example on several machines that share one folder?** It assumes not. It locks the record's folder, since a lock file can shut out the next technician, but on NFS or SMB that may only keep out runs on the same machine. So rule 16 is for one machine, as README.md says.
+
 ## Rules that must always hold
 1. A part is never placed in, or moved to, a socket that's masked or failed or that already holds a part, or anywhere in a channel that holds a shorted socket.
 2. No socket is both occupied and failed or masked.
@@ -20,6 +22,12 @@
 14. A move never adds a part or loses one, and leaves every other part where it was.
 15. A refused move changes nothing.
 
+For README.md's example of a restart:
+
+16. Runs on one machine that share a record, by its folder or by symbolic links, act as if they had taken turns, so no socket is given out twice.
+17. A crash leaves the old record or the new one.
+18. Once a run has ended, nothing that the next run must open is more private than the record.
+
 ## Other rules
 - Repeating a mask, a failure or a short changes nothing more, and nor does lifting one that isn't there.
 - A short that's cleared and then reported again comes after its channel's other shorts.
@@ -32,3 +40,4 @@
 - The board doesn't know which lot a part belongs to. Unloading a set of sockets takes out whatever parts they hold now.
 - Only one carriage return is ignored before each line feed. Any other, or a byte order mark, makes its line unreadable.
 - A check that isn't eight lowercase hex digits makes line 8 unreadable, and isn't reported as damage.
+- The restart example ignores a board.lock that an older version left, so it doesn't take turns with that version.

@@ -66,6 +66,7 @@ Make a `SocketSet` with `SocketSet.of([3, 4])`, `only(socket)` or `of_channel(ch
 
 ```stet
 import lab/burnin { Board }
+import file_details
 import io
 
 const board_file: Path = "board.txt"
@@ -81,8 +82,10 @@ fn open_board() -> Board {
 }
 
 fn main() {
-  // A second copy of the program waits here, or it could save over this one's changes.
-  _lock = io.lock("board.lock")
+  // A second run waits here, or it could save over this one's changes. The lock is on the folder
+  // that really holds the record, so every link leads to the same lock, and it leaves no file.
+  folder = file_details.resolve_link(board_file).parent() else "."
+  _lock = io.lock("{folder}/")
   var board = open_board()
   lot = board.place(10)
 
@@ -92,6 +95,8 @@ fn main() {
   Console.print("put the parts in {lot}")
 }
 ```
+
+Share a record by its folder or a symbolic link, and runs that start at once take turns. Run them all on one machine, since a lock on an NFS or SMB folder may not keep out another machine's.
 
 A record has exactly eight lines, each ending in a line feed:
 
@@ -178,7 +183,7 @@ Loading writes each list out again, and refuses the line unless the two match. T
 - The wording of the failures, and the demo's output, are tested by examples. A printed set is tested at every size.
 - That a record has the form above, with each list under its own label, is tested by examples and against the model. So is which failure a refused text gets, and the line, socket and fault that it names.
 - That a record with just one carriage return loads is tested by examples.
-- demo/restart.tests runs the example of a restart with a kill, a power cut or a failing disk at each step, and with two copies at once. test/readme.sh builds it as it's shown here, and runs it on real files.
+- demo/restart.tests runs the example of a restart with a kill, a power cut or a failing disk at each step, and with two copies at once. It also checks that no run, however it ends, leaves a file that would shut out another user of the record, though it only imitates that user. test/readme.sh builds it as it's shown here, and runs it on real files. test/sharing.sh starts many runs at once, from folders that reach one record by different links.
 - That two boards with the same shorts in the same order are equal, however they got there, is tested on generated runs.
 - test/misuse.sh checks that the compiler refuses a socket in place of a channel or the reverse, a literal that's out of range, and a caller's write to a board's fields.
 - test/new_function.sh adds functions that would fill a down channel to a copy of the package, and checks that the proofs refuse them.

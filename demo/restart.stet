@@ -1,4 +1,5 @@
 import burnin { Board }
+import file_details
 import io
 
 const board_file: Path = "board.txt"
@@ -14,8 +15,10 @@ fn open_board() -> Board {
 }
 
 fn main() {
-  // A second copy of the program waits here, or it could save over this one's changes.
-  _lock = io.lock("board.lock")
+  // A second run waits here, or it could save over this one's changes. The lock is on the folder
+  // that really holds the record, so every link leads to the same lock, and it leaves no file.
+  folder = file_details.resolve_link(board_file).parent() else "."
+  _lock = io.lock("{folder}/")
   var board = open_board()
   lot = board.place(10)
 

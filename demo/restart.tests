@@ -3,6 +3,7 @@ import file_details
 import io
 import server/scenarios {
   CommandResult, check_all_or_nothing, check_concurrent, main_host, read_file, run_command,
+  write_file,
 }
 
 // Returns the record of a board whose channel 1 is down, and that has this many parts.
@@ -38,7 +39,7 @@ test "a refused record stops the program, and is left as it was" with scenarios 
 }
 
 test "a kill, a power cut or a failing disk leaves the old record or the new one" with scenarios {
-  with_record(record_with(3), () => check_all_or_nothing("", ignored_files: ["board.lock"]))
+  with_record(record_with(3), () => check_all_or_nothing(""))
 }
 
 test "two copies at once act as if one ran after the other" with scenarios {
@@ -61,7 +62,11 @@ fn change_technician() {
 test "however a run ends, whoever can use the record can run next" with scenarios {
   umask = each(0o002, 0o077)
   with_record(record_with(3), () => {
-    main_host().run_function(() => file_details.chmod("board.txt", 0o664))
+    main_host().run_function(() => {
+      file_details.chmod("board.txt", 0o664)
+      io.sync("board.txt")  // A power cut could otherwise undo that.
+    })
+
     main_host().edit_disk(disk => { disk.default_umask = umask })
     _ = simulate(() => run_command(""))
 
@@ -69,5 +74,14 @@ test "however a run ends, whoever can use the record can run next" with scenario
     parts = Board.load(read_file("board.txt") else "").occupied.size()
     expect run_command("").exit_code == 0
     expect read_file("board.txt") == record_with(parts + 10)
+  })
+}
+
+test "a board.lock that an older example left does no harm" with scenarios {
+  with_record(record_with(3), () => {
+    write_file("board.lock", "")
+    main_host().run_function(() => file_details.chmod("board.lock", 0))
+    expect run_command("").exit_code == 0
+    expect read_file("board.txt") == record_with(13)
   })
 }
