@@ -68,6 +68,16 @@ begin 'two runs at once in an empty folder'
 same "$(at_once_in a a)" "$(given 10; echo "$new_board")"
 record_has a/board.txt 0-19 a325c727
 
+begin 'a link whose record is gone'
+same "$(run_in a)" "$new_board"
+ln -s ../a/board.txt b/board.txt
+mv a/board.txt a/kept.txt
+same "$(run_in b)" '1: error: "board.txt": no such file or folder'
+same "$(cd b && "$scratch/example" 2> /dev/null)" ''
+same "$(ls -A a)" kept.txt
+mv a/kept.txt a/board.txt
+same "$(run_in b)" "$(given 10)"
+
 begin 'a damaged record, through a link'
 same "$(run_in a)" "$new_board"
 sed 's/0-9/0-8/' a/board.txt > damaged.txt
