@@ -18,6 +18,20 @@ fn with_record(record: Str, scene: fn()) {
   scenarios.run(main, autostart: false, files: [("board.txt", record)], scene)
 }
 
+// Starts with the record in lab/oven.txt, and with one link or two that lead there from board.txt.
+fn with_linked_record(record: Str, scene: fn()) {
+  is_chain = each(false, true)
+  scenarios.run(main, autostart: false, files: [("lab/oven.txt", record)], () => {
+    main_host().run_function(() => {
+      file_details.make_symlink("lab/oven.txt", if is_chain { "middle" } else { "board.txt" })
+      if is_chain { file_details.make_symlink("middle", "board.txt") }
+      io.sync(".")
+    })
+
+    scene()
+  })
+}
+
 test "a restart keeps the board's parts and its short" with scenarios {
   with_record(record_with(3), () => {
     expect run_command("")
@@ -35,6 +49,53 @@ test "a refused record stops the program, and is left as it was" with scenarios 
   with_record(record, () => {
     expect run_command("") == CommandResult { exit_code: 1, stderr: "error: {words}\n" }
     expect read_file("board.txt") == record
+  })
+}
+
+type Obstacle = renamed | folder_renamed | folder_is_file | is_folder | link_loop | denied
+
+fn make_unreachable(obstacle: Obstacle) {
+  match obstacle {
+    :renamed => io.rename("lab/oven.txt", "lab/kept.txt")
+    :folder_renamed => io.rename("lab", "kept")
+    :folder_is_file => {
+      io.rename("lab", "kept")
+      io.save("lab", "")
+    }
+    :is_folder => {
+      io.rename("lab/oven.txt", "lab/kept.txt")
+      io.make_folders("lab/oven.txt")
+    }
+    :link_loop => {
+      io.rename("lab/oven.txt", "lab/kept.txt")
+      file_details.make_symlink("../board.txt", "lab/oven.txt")
+    }
+    :denied => file_details.chmod("lab/oven.txt", 0)
+  }
+}
+
+fn all_files() -> Map<Text, List<u8>> { main_host().edit_disk(disk => copy disk.files) }
+
+test "a record that can't be reached stops the program, which writes nothing" with scenarios {
+  obstacle = each(Obstacle.all)
+  with_linked_record(record_with(3), () => {
+    main_host().run_function(() => make_unreachable(obstacle))
+    files = all_files()
+    run = run_command("")
+    expect run.exit_code == 1 and run.stdout == ""
+    expect run.stderr.lines().size == 1 and run.stderr.contains("board.txt")
+    expect all_files() == files
+  })
+}
+
+test "whichever call on the disk fails, the record isn't taken for a new board" with scenarios {
+  good_calls = each(0..100)
+  with_linked_record(record_with(3), () => {
+    main_host().edit_disk(disk => { disk.failing_calls = [good_calls] })
+    run = run_command("")
+    expect not run.stdout.contains("new board")
+    expect read_file("lab/oven.txt") == record_with(13)
+      or (run.exit_code == 1 and read_file("lab/oven.txt") == record_with(3))
   })
 }
 
