@@ -27,6 +27,7 @@ For README.md's example of a restart:
 16. Runs on one machine that share a record, by its folder or by symbolic links, act as if they had taken turns, so no socket is given out twice.
 17. A crash leaves the old record or the new one.
 18. Once a run has ended, nothing that the next run must open is more private than the record.
+19. A record that's refused or can't be reached is never replaced by a new board. A board is new only when nothing at all has the record's name, not even a link.
 
 ## Other rules
 - Repeating a mask, a failure or a short changes nothing more, and nor does lifting one that isn't there.

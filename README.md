@@ -71,14 +71,13 @@ import io
 
 const board_file: Path = "board.txt"
 
-// Only a missing file means a new board. Any other failure, or a refused record, stops the program.
+// A board is new only if nothing has the record's name. A link that leads nowhere stops the
+// program, as does a record that can't be read or is refused.
 fn open_board() -> Board {
-  record = io.read(board_file) catch io.Error { reason: :missing, .. } {
-    Console.print("there's no record yet, so this is a new board")
-    return Board.new()
-  }
+  if io.exists(board_file) { return Board.load(io.read(board_file)) }
 
-  Board.load(record)
+  Console.print("there's no record yet, so this is a new board")
+  Board.new()
 }
 
 fn main() {
@@ -96,7 +95,7 @@ fn main() {
 }
 ```
 
-Share a record by its folder or a symbolic link, and runs that start at once take turns. Run them all on one machine, since a lock on an NFS or SMB folder may not keep out another machine's.
+Share a record by its folder or a symbolic link, and runs that start at once take turns. Make the record before you link to it, since a link that leads nowhere stops the program. Keep all its runs on one machine, since a lock on an NFS or SMB folder may not keep out another machine's.
 
 A record has exactly eight lines, each ending in a line feed:
 
@@ -183,7 +182,7 @@ Loading writes each list out again, and refuses the line unless the two match. T
 - The wording of the failures, and the demo's output, are tested by examples. A printed set is tested at every size.
 - That a record has the form above, with each list under its own label, is tested by examples and against the model. So is which failure a refused text gets, and the line, socket and fault that it names.
 - That a record with just one carriage return loads is tested by examples.
-- demo/restart.tests runs the example of a restart with a kill, a power cut or a failing disk at each step, and with two copies at once. It also checks that no run, however it ends, leaves a file that would shut out another user of the record, though it only imitates that user. test/readme.sh builds it as it's shown here, and runs it on real files. test/sharing.sh starts many runs at once, from folders that reach one record by different links.
+- demo/restart.tests runs the example of a restart with a kill, a power cut or a failing disk at each step, with two copies at once, and with records that can't be reached. It also checks that no run, however it ends, leaves a file that would shut out another user of the record, though it only imitates that user. test/readme.sh builds it as it's shown here, and runs it on real files. test/sharing.sh starts many runs at once, from folders that reach one record by different links.
 - That two boards with the same shorts in the same order are equal, however they got there, is tested on generated runs.
 - test/misuse.sh checks that the compiler refuses a socket in place of a channel or the reverse, a literal that's out of range, and a caller's write to a board's fields.
 - test/new_function.sh adds functions that would fill a down channel to a copy of the package, and checks that the proofs refuse them.

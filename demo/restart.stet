@@ -4,14 +4,13 @@ import io
 
 const board_file: Path = "board.txt"
 
-// Only a missing file means a new board. Any other failure, or a refused record, stops the program.
+// A board is new only if nothing has the record's name. A link that leads nowhere stops the
+// program, as does a record that can't be read or is refused.
 fn open_board() -> Board {
-  record = io.read(board_file) catch io.Error { reason: :missing, .. } {
-    Console.print("there's no record yet, so this is a new board")
-    return Board.new()
-  }
+  if io.exists(board_file) { return Board.load(io.read(board_file)) }
 
-  Board.load(record)
+  Console.print("there's no record yet, so this is a new board")
+  Board.new()
 }
 
 fn main() {

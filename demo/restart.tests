@@ -103,8 +103,16 @@ test "a kill, a power cut or a failing disk leaves the old record or the new one
   with_record(record_with(3), () => check_all_or_nothing(""))
 }
 
+test "a crash leaves the old record or the new one behind a link too" with scenarios {
+  with_linked_record(record_with(3), () => check_all_or_nothing(""))
+}
+
 test "two copies at once act as if one ran after the other" with scenarios {
   with_record(record_with(3), () => check_concurrent("", ""))
+}
+
+test "two copies at once start only one new board" with scenarios {
+  scenarios.run(main, autostart: false, () => check_concurrent("", ""))
 }
 
 // The simulated machine has one user. To stand in for a second, this takes away all access to each
