@@ -95,7 +95,7 @@ fn main() {
 }
 ```
 
-Share a record by its folder or a symbolic link, and runs that start at once take turns. Make the record before you link to it, since a link that leads nowhere stops the program. Keep all its runs on one machine, since a lock on an NFS or SMB folder may not keep out another machine's.
+**Share a record by its folder or a symbolic link,** and runs that start at once take turns. A hard link counts as a copy, and a copy is a separate record, so the two would give out the same sockets. Make the record before you link to it, since a link that leads nowhere stops the program. Keep all its runs on one machine, since a lock on an NFS or SMB folder may not keep out another machine's.
 
 A record has exactly eight lines, each ending in a line feed:
 

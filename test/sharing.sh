@@ -91,6 +91,12 @@ same "$(umask 002; run_in a)" "$new_board"
 same "$(umask 002; run_in a)" "$(given 10)"
 same "$(find a -type f ! -perm -g=rw)" ''
 
+begin 'a hard link, which counts as a copy'
+same "$(run_in a)" "$new_board"
+ln a/board.txt b/board.txt
+same "$(run_in b)" "$(given 10)"
+same "$(run_in a)" "$(given 10)"
+
 # However two folders reach one record, and whatever it's called, their runs take turns.
 routes='a linked_folder b c absolute by_linked_folder roundabout'
 for file in board.txt oven-3.txt; do
