@@ -1,0 +1,21 @@
+import burnin { Board, Socket, SocketSet }
+
+fn move_part(edit board: Board, edit _lots: [SocketSet], from: Socket, to: Socket) {
+  board.move(from, to)
+}
+
+fn take_out(edit board: Board, edit _lots: [SocketSet], sockets: SocketSet) -> SocketSet {
+  board.unload(sockets)
+}
+
+fn main() {
+  var board = Board.new(), lots = List<SocketSet>()
+  lots.push(board.place(3))  // [0, 1, 2]
+  move_part(edit board, edit lots, 1, 100)
+  lots.push(board.place(2))  // [1, 3]
+
+  // Pull the part from a socket that has failed, and then unload the rest of the first lot.
+  if board.report_failure(2) { _ = take_out(edit board, edit lots, SocketSet.only(2)) }
+  unloaded = take_out(edit board, edit lots, lots[0])
+  Console.print("{unloaded}")  // [0, 100]
+}
