@@ -38,7 +38,6 @@ For README.md's example of a restart:
 - A shorted socket isn't also failed, so clearing its short restores it too.
 - A socket may be in several of a channel's counts, as when it's both masked and failed, so they needn't add up to eight.
 - A part can be moved out of a channel that's down, but not to another socket of that channel.
-- The board doesn't know which lot a part belongs to. Unloading a set of sockets takes out whatever parts they hold now.
 - Only one carriage return is ignored before each line feed. Any other, or a byte order mark, makes its line unreadable.
 - A check that isn't eight lowercase hex digits makes line 8 unreadable, and isn't reported as damage.
 - The restart example ignores a board.lock that an older version left, so it doesn't take turns with that version.

@@ -37,8 +37,8 @@ demo/main.stet follows a board through a whole run. A `Board` is a plain value i
 | `mask(socket)`, `unmask(socket)` | Takes a socket out of use for maintenance, or puts it back. Masking fails with `SocketOccupied` if the socket is occupied. One that's in `to_pull` can be masked. |
 | `place(count)` | Fills the usable sockets with the lowest numbers, and returns them. If there are too few, it places nothing and fails with `NotEnoughSockets { wanted, free }`. |
 | `plan(count)` | Gives the answer that `place` would, and changes nothing. |
-| `move(from, to)` | Moves one part to another socket, in any channel. A suspect part stays suspect. It fails with `SocketNotOccupied { socket }` if `from` isn't in `occupied`, or else with `SocketNotUsable { socket }` if `to` isn't in `usable()`, and then changes nothing. So it never swaps parts, or moves one to the socket that it's in. |
-| `unload(sockets)` | Takes the parts out of a set of sockets, and returns those that held one, whether they were in `occupied` or in `to_pull`. |
+| `move(from, to)` | Moves one part to another socket, in any channel. A suspect part stays suspect. It fails with `SocketNotOccupied { socket }` if `from` isn't in `occupied`, or else with `SocketNotUsable { socket }` if `to` isn't in `usable()`, and then changes nothing. So it never swaps parts, or moves one to the socket that it's in. **The set that `place` returned doesn't follow the part,** so [update it](#keeping-track-of-a-lot). |
+| `unload(sockets)` | Takes the parts out of a set of sockets, and returns those that held one, whether they were in `occupied` or in `to_pull`. **It takes whatever parts are there now, even another lot's,** since a lot's sockets are only where its parts were first put. So [keep each lot's set true](#keeping-track-of-a-lot). |
 | `report_failure(socket)` | Marks a socket as failed. Returns true if it was occupied, and then it moves from `occupied` to `to_pull`. |
 | `clear_failure(socket)` | Records that a failed socket has been repaired. While the socket is in `to_pull`, it changes nothing and fails with `PartNotPulled { socket }`. |
 | `report_short(socket)` | Takes the socket's channel down, and returns the channel's occupied sockets. They join `suspect`, and stay occupied until they're unloaded. |
@@ -59,7 +59,44 @@ A log line only shows its suspect parts and its parts to pull if it has any:
 
 `Socket` and `Channel` are different types, so one can't be passed for the other, and `socket.channel()` gives a socket's channel. A literal works for either, so `cause(9)` asks about channel 9, and not socket 9's channel. For a number from outside, `Socket.of(n)`, `Channel.of(n)` and, for a count, `Size.of(n)` return none if it's out of range.
 
-Make a `SocketSet` with `SocketSet.of([3, 4])`, `only(socket)` or `of_channel(channel)`. It has `has`, `size`, `is_empty`, `list`, `in_channel`, `union`, `intersection`, `difference` and `complement`.
+Make a `SocketSet` with `SocketSet.of([3, 4])`, `only(socket)` or `of_channel(channel)`. It has `has`, `size`, `is_empty`, `list`, `in_channel`, `including`, `excluding`, `union`, `intersection`, `difference` and `complement`.
+
+## Keeping track of a lot
+The board doesn't know lots. **The sockets that `place` returns are only where a lot's parts were first put.** Once a part is moved, or pulled from a failed socket, a later lot can fill the socket that it left. Unloading the old set would then take out that lot's part, and leave a moved one behind, with no sign that anything is wrong.
+
+So keep a set for each lot, and make every move and every unload through functions like these:
+
+```stet
+import lab/burnin { Board, Socket, SocketSet }
+
+// Moves a part, and its lot's set follows it.
+fn move_part(edit board: Board, edit lots: [SocketSet], from: Socket, to: Socket) {
+  board.move(from, to)  // This comes first, so that a refused move changes no set.
+  for edit lot in lots {
+    if lot.has(from) { lot = lot.excluding(from).including(to) }
+  }
+}
+
+// Unloads these sockets, which then belong to no lot.
+fn take_out(edit board: Board, edit lots: [SocketSet], sockets: SocketSet) -> SocketSet {
+  for edit lot in lots { lot = lot.difference(sockets) }
+  board.unload(sockets)
+}
+
+fn main() {
+  var board = Board.new(), lots = List<SocketSet>()
+  lots.push(board.place(3))  // [0, 1, 2]
+  move_part(edit board, edit lots, 1, 100)
+  lots.push(board.place(2))  // [1, 3]
+
+  // Pull the part from a socket that has failed, and then unload the rest of the first lot.
+  if board.report_failure(2) { _ = take_out(edit board, edit lots, SocketSet.only(2)) }
+  unloaded = take_out(edit board, edit lots, lots[0])
+  Console.print("{unloaded}")  // [0, 100]
+}
+```
+
+A part in a failed socket stays in its lot's set until it's pulled. A board's record has no lots, so store their sets yourself if you need them after a restart.
 
 ## Saving a board
 `board.save()` always succeeds, and returns a record that a technician can read. The package touches no files, so it's for you to store it. Each run of this program places ten more parts on the same board:
@@ -183,6 +220,7 @@ Loading writes each list out again, and refuses the line unless the two match. T
 - That a record has the form above, with each list under its own label, is tested by examples and against the model. So is which failure a refused text gets, and the line, socket and fault that it names.
 - That a record with just one carriage return loads is tested by examples.
 - demo/restart.tests runs the example of a restart with a kill, a power cut or a failing disk at each step, with two copies at once, and with records that can't be reached. It also checks that no run, however it ends, leaves a file that would shut out another user of the record, though it only imitates that user. test/readme.sh builds it as it's shown here, and runs it on real files. test/sharing.sh starts many runs at once, from folders that reach one record by different links.
+- demo/lots.tests checks the example of keeping track of a lot against a model that follows each part, over generated runs. test/readme.sh checks that it's the code that's shown here.
 - That two boards with the same shorts in the same order are equal, however they got there, is tested on generated runs.
 - test/misuse.sh checks that the compiler refuses a socket in place of a channel or the reverse, a literal that's out of range, and a caller's write to a board's fields.
 - test/new_function.sh adds functions that would fill a down channel to a copy of the package, and checks that the proofs refuse them.

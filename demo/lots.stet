@@ -1,10 +1,16 @@
 import burnin { Board, Socket, SocketSet }
 
-fn move_part(edit board: Board, edit _lots: [SocketSet], from: Socket, to: Socket) {
-  board.move(from, to)
+// Moves a part, and its lot's set follows it.
+fn move_part(edit board: Board, edit lots: [SocketSet], from: Socket, to: Socket) {
+  board.move(from, to)  // This comes first, so that a refused move changes no set.
+  for edit lot in lots {
+    if lot.has(from) { lot = lot.excluding(from).including(to) }
+  }
 }
 
-fn take_out(edit board: Board, edit _lots: [SocketSet], sockets: SocketSet) -> SocketSet {
+// Unloads these sockets, which then belong to no lot.
+fn take_out(edit board: Board, edit lots: [SocketSet], sockets: SocketSet) -> SocketSet {
+  for edit lot in lots { lot = lot.difference(sockets) }
   board.unload(sockets)
 }
 

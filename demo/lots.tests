@@ -1,3 +1,4 @@
+// Tests README.md's example of tracking lots. test/readme.sh checks that it's the same code.
 import system { FakeLog, FakeStdout }
 
 test "the example unloads what's left of the first lot" {

@@ -1,6 +1,6 @@
 #!/bin/sh
 # Builds README.md's example of a restart as it's shown, in a project of its own, and runs it on
-# real files. demo/restart.tests tries crashes on the same code.
+# real files. It also checks that the examples that are tested in demo/ are the ones that it shows.
 set -eu
 
 package=$PWD
@@ -8,11 +8,22 @@ project=$(mktemp -d)
 trap 'rm -rf "$project"' EXIT
 cd "$project"
 
+# Prints the first example under this heading.
+example() {
+  awk -v heading="## $1" '$0 == heading { found = 1 }
+    found && /^```/ { if (inside++) exit; next } inside' "$package/README.md"
+}
+
+same_as_demo() {
+  example "$1" | sed 's|^import lab/burnin |import burnin |' | diff - "$package/demo/$2"
+}
+
+same_as_demo 'Keeping track of a lot' lots.stet
+same_as_demo 'Saving a board' restart.stet
+
 mkdir src
 cp "$package/package.stet" .
-awk '/^## Saving a board/ { found = 1 } found && /^```/ { if (inside++) exit; next } inside' \
-  "$package/README.md" > src/main.stet
-sed 's|^import lab/burnin |import burnin |' src/main.stet | diff - "$package/demo/restart.stet"
+example 'Saving a board' > src/main.stet
 
 output=$(stet add "$package" lab/burnin 2>&1 && stet build src/main.stet -o example 2>&1) ||
   { printf "the example doesn't build:\n%s\n" "$output"; exit 1; }
