@@ -1,8 +1,6 @@
 # Notes
 
 ## Open question
-**Does a suspect part stay suspect when it's moved?** The ticket on moves doesn't say. For now the mark goes with the part, even into a channel that never shorted, since otherwise a move would let that part ship as a good one. Rule 10 is worded that way.
-
 **Do labs run the restart example on several machines that share one folder?** It assumes not. It locks the record's folder, since a lock file can shut out the next technician, but on NFS or SMB that may only keep out runs on the same machine. So rule 16 is for one machine, as README.md says.
 
 ## Rules that must always hold
