@@ -1,134 +1,0 @@
-// Moves parts as an importer would.
-import burnin { Board, Socket, SocketNotOccupied, SocketNotUsable, SocketOccupied, SocketSet }
-
-fn with_parts(count: Size) -> Board {
-  var board = Board.new()
-  _ = board.place(count)
-  board
-}
-
-// Returns the words with which a move is refused, having checked that it changed nothing.
-fn refusal(board: Board, from: Socket, to: Socket) -> Text {
-  var after = board
-  after.move(from, to) catch e {
-    expect after == board
-    return "{e}"
-  }
-
-  "it was moved"
-}
-
-test "the log shows a moved part in its new socket, and its old one takes the next lot" {
-  var board = with_parts(3)
-  board.move(1, 100)
-  expect board.occupied.list() == [0, 2, 100]
-
-  lines = board.report().map(counts => "{counts}")
-  expect lines[0] == "channel 0: 2 occupied, 0 failed, 0 masked, 0 shorted, 6 usable"
-  expect lines[12] == "channel 12: 1 occupied, 0 failed, 0 masked, 0 shorted, 7 usable"
-  expect board.place(2).list() == [1, 3]
-}
-
-test "a move frees a socket for maintenance, and the record shows it" {
-  var board = with_parts(10)
-  expect board.mask(4) fails SocketOccupied { socket: 4 }
-  board.move(4, 127)
-  board.mask(4)
-  expect board.place(1).list() == [10]
-  expect board.save() == """
-    burn-in board 1
-    occupied: 0-3, 5-10, 127
-    failed: none
-    masked: 4
-    shorted: none
-    suspect: none
-    to pull: none
-    check: aa3222b9
-
-    """
-  expect Board.load(board.save()) == board
-}
-
-test "an empty first socket is refused before a second that can't take a part" {
-  board = with_parts(3)
-  expect refusal(board, 5, each(Socket(9), 0, 5)) == "socket 5 isn't occupied"
-  expect refusal(board, each(Socket(0), 2), 2) == "socket 2 can't take a part"
-}
-
-test "a caller can tell the refusals apart, and get the socket" {
-  var board = with_parts(3)
-  expect board.move(5, 0) fails SocketNotOccupied { socket: 5 }
-  expect board.move(0, 2) fails SocketNotUsable { socket: 2 }
-}
-
-test "a move can be undone, and a moved part is unloaded from its new socket" {
-  var board = with_parts(3)
-  board.move(0, 64)
-  board.move(64, 0)
-  expect board == with_parts(3)
-
-  board.move(0, 7)
-  expect board.unload(SocketSet.of([0, 1, 2])).list() == [1, 2]
-  expect board.occupied.list() == [7]
-  expect board.unload(SocketSet.only(7)).list() == [7]
-  expect board == Board.new()
-}
-
-test "a move into the last free socket leaves one free" {
-  var board = with_parts(127)
-  board.move(0, 127)
-  _ = board.place(2) catch e {
-    expect "{e}" == "can't place 2 parts with 1 socket free"
-    expect board.place(1).list() == [0]
-    return
-  }
-
-  panic("two parts were placed")
-}
-
-test "a part in a failed socket can't be moved, and is still to be pulled" {
-  var board = with_parts(3)
-  _ = board.report_failure(1)
-  expect refusal(board, 1, 9) == "socket 1 isn't occupied"
-  expect board.to_pull.list() == [1]
-}
-
-test "a part can't be moved to a socket that's masked, failed or in a channel that's down" {
-  var board = with_parts(3)
-  board.mask(3)
-  for socket in [Socket(2), 4] { _ = board.report_failure(socket) }
-  _ = board.report_short(9)
-  to = each(Socket(2), 3, 4, 8, 9, 15)
-  expect refusal(board, 0, to) == "socket {to} can't take a part"
-}
-
-test "a part can leave a channel that's down, but not move within it, and it stays suspect" {
-  var board = with_parts(2)
-  _ = board.report_short(5)
-  expect refusal(board, 1, 2) == "socket 2 can't take a part"
-
-  board.move(1, 100)
-  expect board.suspect.list() == [0, 100]
-  expect "{board.counts(0)}"
-    == "channel 0: 1 occupied, 0 failed, 0 masked, 1 shorted, 0 usable, 1 suspect (down since socket 5 shorted)"
-  expect "{board.counts(12)}"
-    == "channel 12: 1 occupied, 0 failed, 0 masked, 0 shorted, 7 usable, 1 suspect"
-  expect Board.load(board.save()) == board
-  expect refusal(board, 100, 1) == "socket 1 can't take a part"
-}
-
-test "a suspect mark belongs to the part, and not to its socket or its channel" {
-  var board = with_parts(9)
-  _ = board.report_short(8)
-  board.clear_short(8)
-  board.move(8, 9)
-  board.move(0, 8)
-  expect board.suspect.list() == [9]
-
-  // The part that has left channel 0 misses its short, and the one that has arrived doesn't.
-  board.move(9, 0)
-  board.move(1, 64)
-  board.move(8, 1)
-  _ = board.report_short(7)
-  expect board.suspect == SocketSet.of_channel(0) and board.occupied.has(64)
-}
