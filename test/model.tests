@@ -206,8 +206,8 @@ test "a board agrees with the model after every step" (steps: List<(Action, Targ
   }
 }
 
-// These start from a full board, and keep to two channels, so that most steps meet a part.
-test "a loaded board agrees with the model" (steps: List<(Action, Bool, Offset)>) {
+// These steps keep to two channels, so that most of them meet a part.
+test "a full board agrees with the model" (steps: List<(Action, Bool, Offset)>) {
   var board = Board.new(), model = Model {}
   act(edit board, edit model, :place(128), 0)
   for (action, is_high, offset) in steps {
@@ -266,22 +266,40 @@ fn expect_loads_as(model: Model) {
   expect_same(board, model)
 }
 
-// Lists the socket on each line whose bit is set.
-fn Model.list_socket(edit self, socket: Int, lines: Int) {
-  if lines & 1 != 0 { @occupied.push_unique(socket) }
-  if lines & 2 != 0 { @failed.push_unique(socket) }
-  if lines & 4 != 0 { @masked.push_unique(socket) }
-  if lines & 8 != 0 { @shorts.push_unique(socket) }
-  if lines & 16 != 0 { @suspect.push_unique(socket) }
-  if lines & 32 != 0 { @to_pull.push_unique(socket) }
+// The lines of a record that list sockets.
+type Line = occupied | failed | masked | shorted | suspect | to_pull
+
+fn Model.list_socket(edit self, socket: Int, lines: [Line]) {
+  for line in lines {
+    match line {
+      :occupied => @occupied.push(socket)
+      :failed => @failed.push(socket)
+      :masked => @masked.push(socket)
+      :shorted => @shorts.push(socket)
+      :suspect => @suspect.push(socket)
+      :to_pull => @to_pull.push(socket)
+    }
+  }
 }
+
+// Returns every choice of lines, from none of them to all six.
+fn choices_of_lines() -> List<List<Line>> {
+  var choices: List<List<Line>> = [[]]
+  for line in Line.all { choices.append(choices.map(chosen => chosen + [line])) }
+  choices
+}
+
+expect Set.of(choices_of_lines()).size == 64
 
 test "another tool's record loads as the model says, whichever lines two sockets are on" {
   (low, high) = each((0, 7), (63, 64), (126, 127))
-  for lines in 0..64 * 64 {
-    var model = Model {}
-    model.list_socket(high, lines / 64)
-    model.list_socket(low, lines % 64)
-    expect_loads_as(model)
+  choices = choices_of_lines()
+  for high_lines in choices {
+    for low_lines in choices {
+      var model = Model {}
+      model.list_socket(high, high_lines)
+      model.list_socket(low, low_lines)
+      expect_loads_as(model)
+    }
   }
 }

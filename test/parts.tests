@@ -3,12 +3,7 @@ import burnin {
   Board, NotEnoughSockets, PartNotPulled, Socket, SocketNotOccupied, SocketNotUsable,
   SocketOccupied, SocketSet,
 }
-
-fn with_parts(count: Size) -> Board {
-  var board = Board.new()
-  _ = board.place(count)
-  board
-}
+import ./boards { with_parts }
 
 expect Board.new().usable().size() == 128
 
@@ -70,8 +65,7 @@ expect "{SocketOccupied { socket: 7 }}" == "socket 7 holds a part, so unload it 
 expect "{NotEnoughSockets { wanted: 2, free: 1 }}" == "can't place 2 parts with 1 socket free"
 
 test "a socket can't be masked until its part is unloaded" {
-  var board = Board.new()
-  _ = board.place(2)
+  var board = with_parts(2)
   expect board.mask(1) fails SocketOccupied { socket: 1 }
   expect board.masked.is_empty()
   expect board.unload(SocketSet.of([1, 2])).list() == [1]
@@ -81,24 +75,21 @@ test "a socket can't be masked until its part is unloaded" {
 
 test "a refused mask names the socket that was asked for" {
   socket = Socket(each(0..128))
-  var board = Board.new()
-  _ = board.place(128)
+  var board = with_parts(128)
   before = board
   expect board.mask(socket) fails SocketOccupied { socket }
   expect board == before
 }
 
-test "a socket that fails gives up its part, once" {
-  var board = Board.new()
-  _ = board.place(3)
+test "a socket that fails stops being occupied, and only the first report says that it was" {
+  var board = with_parts(3)
   expect board.report_failure(1)
   expect not board.report_failure(1)
   expect board.occupied.list() == [0, 2] and board.failed.list() == [1]
 }
 
 test "a part in a failed socket is listed, and keeps the socket failed, until it's unloaded" {
-  var board = Board.new()
-  _ = board.place(8)
+  var board = with_parts(8)
   expect board.report_failure(4)
   expect not board.report_failure(4)
   expect board.to_pull.list() == [4]
@@ -126,8 +117,7 @@ test "an empty socket that fails has no part to pull" {
 }
 
 test "a suspect part whose socket fails is only to be pulled, and unloading takes out both kinds" {
-  var board = Board.new()
-  _ = board.place(8)
+  var board = with_parts(8)
   _ = board.report_short(2)
   _ = board.report_failure(4)
   expect board.suspect.list() == [0, 1, 2, 3, 5, 6, 7] and board.to_pull.list() == [4]
@@ -142,7 +132,7 @@ test "a suspect part whose socket fails is only to be pulled, and unloading take
 // ## Moving a part
 
 // Returns the words with which a move is refused, having checked that it changed nothing.
-fn refusal(board: Board, from: Socket, to: Socket) -> Text {
+fn move_refusal(board: Board, from: Socket, to: Socket) -> Text {
   var after = board
   after.move(from, to) catch e {
     expect after == board
@@ -185,8 +175,8 @@ test "a move frees a socket for maintenance, and the record shows it" {
 
 test "an empty first socket is refused before a second that can't take a part" {
   board = with_parts(3)
-  expect refusal(board, 5, each(Socket(9), 0, 5)) == "socket 5 isn't occupied"
-  expect refusal(board, each(Socket(0), 2), 2) == "socket 2 can't take a part"
+  expect move_refusal(board, 5, each(Socket(9), 0, 5)) == "socket 5 isn't occupied"
+  expect move_refusal(board, each(Socket(0), 2), 2) == "socket 2 can't take a part"
 }
 
 test "a caller can tell the refusals apart, and get the socket" {
@@ -223,7 +213,7 @@ test "a move into the last free socket leaves one free" {
 test "a part in a failed socket can't be moved, and is still to be pulled" {
   var board = with_parts(3)
   _ = board.report_failure(1)
-  expect refusal(board, 1, 9) == "socket 1 isn't occupied"
+  expect move_refusal(board, 1, 9) == "socket 1 isn't occupied"
   expect board.to_pull.list() == [1]
 }
 
@@ -233,13 +223,13 @@ test "a part can't be moved to a socket that's masked, failed or in a channel th
   for socket in [Socket(2), 4] { _ = board.report_failure(socket) }
   _ = board.report_short(9)
   to = each(Socket(2), 3, 4, 8, 9, 15)
-  expect refusal(board, 0, to) == "socket {to} can't take a part"
+  expect move_refusal(board, 0, to) == "socket {to} can't take a part"
 }
 
 test "a part can leave a channel that's down, but not move within it, and it stays suspect" {
   var board = with_parts(2)
   _ = board.report_short(5)
-  expect refusal(board, 1, 2) == "socket 2 can't take a part"
+  expect move_refusal(board, 1, 2) == "socket 2 can't take a part"
 
   board.move(1, 100)
   expect board.suspect.list() == [0, 100]
@@ -248,7 +238,7 @@ test "a part can leave a channel that's down, but not move within it, and it sta
   expect "{board.counts(12)}"
     == "channel 12: 1 occupied, 0 failed, 0 masked, 0 shorted, 7 usable, 1 suspect"
   expect Board.load(board.save()) == board
-  expect refusal(board, 100, 1) == "socket 1 can't take a part"
+  expect move_refusal(board, 100, 1) == "socket 1 can't take a part"
 }
 
 test "a suspect mark belongs to the part, and not to its socket or its channel" {

@@ -3,6 +3,7 @@
 import burnin {
   Board, DamagedRecord, Fault, ImpossibleBoard, PartNotPulled, Socket, UnreadableLine,
 }
+import ./boards { with_parts }
 
 const sample = """
   burn-in board 1
@@ -47,7 +48,7 @@ fn with_lines(record: Str, lines: [Text]) -> Text {
 }
 
 // Returns the words with which a text is refused.
-fn refusal(text: [u8]) -> Text {
+fn load_refusal(text: [u8]) -> Text {
   _ = Board.load(text) catch e { return "{e}" }
   "it was loaded"
 }
@@ -56,8 +57,7 @@ expect Board.new().save() == blank
 expect Board.load(blank) == Board.new()
 
 test "a whole board is one run, and a check keeps its leading zeros" {
-  var board = Board.new()
-  _ = board.place(128)
+  var board = with_parts(128)
   _ = board.report_short(127)
   board.clear_short(127)
   expect board.save()
@@ -119,9 +119,9 @@ test "no other carriage return is ignored, and nor is a byte order mark" {
 }
 
 test "a line that's missing, unfinished or extra can't be read" {
-  expect refusal("") == "line 1 of the record can't be read"
+  expect load_refusal("") == "line 1 of the record can't be read"
   expect Board.load("9".repeat(1_000_000)) fails UnreadableLine { line: 1 }
-  expect refusal(sample.lines()[..4].join("\n") + "\n") == "line 5 of the record can't be read"
+  expect load_refusal(sample.lines()[..4].join("\n") + "\n") == "line 5 of the record can't be read"
   expect Board.load(sample[..sample.size - 1]) fails UnreadableLine { line: 8 }
   expect Board.load(sample + each("\n", "\r\n", " ", sample)) fails UnreadableLine { line: 9 }
 }
@@ -177,14 +177,14 @@ test "a line that isn't in exactly its form can't be read" {
 test "a record that doesn't match its check is damaged, even if its board can't exist" {
   text = with_lines(sample, [each("shorted: 13, 9, 14, 48", "occupied: 0-9", "check: 415bfbee")])
   expect Board.load(text) fails DamagedRecord {}
-  expect refusal(text) == "the record is damaged"
+  expect load_refusal(text) == "the record is damaged"
   expect Board.load(text + "\n") fails UnreadableLine { line: 9 }
 }
 
 fn expect_impossible(lines: [Text], socket: Socket, fault: Fault, words: Str) {
   text = with_lines(sample, lines)
   expect Board.load(text) fails ImpossibleBoard { socket, fault }
-  expect refusal(text) == words
+  expect load_refusal(text) == words
 }
 
 test "a board that can't exist is refused at its lowest socket that's at fault" {

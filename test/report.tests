@@ -1,5 +1,6 @@
 // Reads a board's counts, and the lines that they make in its log.
 import burnin { Board, Channel, ChannelCounts, Socket, SocketSet }
+import ./boards { with_parts }
 
 test "the report has a line of counts for each channel" {
   var board = Board.new()
@@ -20,8 +21,7 @@ test "the report has a line of counts for each channel" {
 test "each channel's counts are its own, and none is given as another" {
   channel = Channel(each(0..16))
   sockets = SocketSet.of_channel(channel).list()
-  var board = Board.new()
-  _ = board.place(128)
+  var board = with_parts(128)
   _ = board.unload(SocketSet.of(sockets[1..]))
   for socket in sockets[1..3] { _ = board.report_failure(socket) }
   for socket in sockets[2..5] { board.mask(socket) }

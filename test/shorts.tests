@@ -1,5 +1,6 @@
 // Reports and clears shorts, and follows the channels and the parts that they affect.
 import burnin { Board, Channel, NotEnoughSockets, Socket, SocketSet }
+import ./boards { with_parts, with_shorts }
 
 test "any socket's short takes down its eight-socket channel, and is recorded as the cause" {
   number = each(0..128)
@@ -20,8 +21,7 @@ test "a masked or failed socket's short still takes its channel down" {
 }
 
 test "the first short stays the cause until it's cleared" {
-  var board = Board.new()
-  for socket in [Socket(13), 10, 15, 13] { _ = board.report_short(socket) }
+  var board = with_shorts([13, 10, 15, 13])
   expect board.cause(1) == 13 and board.shorted.list() == [10, 13, 15]
   for socket in [Socket(10), 15] { board.clear_short(socket) }
   expect board.cause(1) == 13
@@ -41,8 +41,7 @@ test "no part goes into a channel while its second short is unrepaired" {
 }
 
 test "the cause is the earliest short that's left" {
-  var board = Board.new()
-  for socket in [Socket(5), 6, 3, 5] { _ = board.report_short(socket) }
+  var board = with_shorts([5, 6, 3, 5])
   expect board.cause(0) == 5
   board.clear_short(5)
   expect "{board.counts(0)}"
@@ -61,8 +60,7 @@ test "the cause is the earliest short that's left" {
 
 test "a board with all 128 sockets shorted names each in its turn" {
   order = List.filled_by(128, step => Socket(step * 37 % 128))
-  var board = Board.new()
-  for socket in order { _ = board.report_short(socket) }
+  var board = with_shorts(order)
   for socket in order {
     expect board.cause(socket.channel()) == socket
     expect board.usable().in_channel(socket.channel()).is_empty()
@@ -77,23 +75,15 @@ test "only the order of shorts within a channel counts" {
   expect with_shorts([5, 6, 3]) != with_shorts([5, 3, 6])
 }
 
-fn with_shorts(shorts: [Socket]) -> Board {
-  var board = Board.new()
-  for socket in shorts { _ = board.report_short(socket) }
-  board
-}
-
 test "a short names the parts in its channel, and no later lot lands on them" {
-  var board = Board.new()
-  _ = board.place(11)
+  var board = with_parts(11)
   expect board.report_short(9).list() == [8, 9, 10]
   board.clear_short(9)
   expect board.place(1).list() == [11]
 }
 
 test "a part that sat through a short is suspect until it's unloaded, and a later one isn't" {
-  var board = Board.new()
-  _ = board.place(10)
+  var board = with_parts(10)
   expect board.report_short(9).list() == [8, 9]
   board.clear_short(9)
   expect board.suspect.list() == [8, 9]
