@@ -63,6 +63,8 @@ test "a lot that doesn't fit places nothing, and says how many sockets are free"
 
 expect "{SocketOccupied { socket: 7 }}" == "socket 7 holds a part, so unload it before masking it"
 expect "{NotEnoughSockets { wanted: 2, free: 1 }}" == "can't place 2 parts with 1 socket free"
+expect "{NotEnoughSockets { wanted: 1, free: 0 }}" == "can't place 1 part with 0 sockets free"
+expect "{NotEnoughSockets { wanted: 9, free: 8 }}" == "can't place 9 parts with 8 sockets free"
 
 test "a socket can't be masked until its part is unloaded" {
   var board = with_parts(2)
@@ -255,4 +257,24 @@ test "a suspect mark belongs to the part, and not to its socket or its channel" 
   board.move(8, 1)
   _ = board.report_short(7)
   expect board.suspect == SocketSet.of_channel(0) and board.occupied.has(64)
+}
+
+test "a suspect part that's moved and then fails is only to be pulled" {
+  var board = with_parts(2)
+  _ = board.report_short(5)
+  board.move(1, 100)
+  expect board.report_failure(100)
+  expect "{board.counts(12)}"
+    == "channel 12: 0 occupied, 1 failed, 0 masked, 0 shorted, 7 usable, 1 to pull"
+  expect board.save() == """
+    burn-in board 1
+    occupied: 0
+    failed: 100
+    masked: none
+    shorted: 5
+    suspect: 0
+    to pull: 100
+    check: 76ae33a5
+
+    """
 }

@@ -84,6 +84,14 @@ test "a loaded board carries on as if there had been no restart" {
   expect board.suspect.list() == [8, 9]
 }
 
+test "a loaded short that's cleared and reported again is saved after its channel's others" {
+  var board = Board.load(sample)
+  board.clear_short(13)
+  expect board.report_short(13).list() == [8, 9]
+  expect board.cause(1) == 9
+  expect board.save() == with_lines(sample, ["shorted: 9, 14, 13, 40", "check: 48cc1078"])
+}
+
 test "the longest lists load" {
   var board = Board.new()
   for number in 0..128 {
@@ -108,6 +116,18 @@ test "any of the lines may have a carriage return" {
   }
 
   expect Board.load(text) == sample_board()
+}
+
+test "a copy with carriage returns is refused for the same reason as its record" {
+  (record, words) = each(
+    (sample.replace("40", "48"), "the record is damaged"),
+    (
+      with_lines(sample, ["occupied: 0-9", "check: 473acb58"]),
+      "socket 4 is both occupied and failed",
+    ),
+  )
+
+  expect load_refusal(record.replace("\n", "\r\n")) == words
 }
 
 test "no other carriage return is ignored, and nor is a byte order mark" {

@@ -127,3 +127,25 @@ test "clearing a socket that has no short changes nothing" {
   board.clear_short(9)
   expect board.usable().in_channel(1).list() == [8, 11, 12, 13, 14, 15]
 }
+
+test "a short in each channel leaves no room, until one is cleared" {
+  var board = with_shorts(List.filled_by(16, channel => Socket(channel * 8 + 7)))
+  expect board.plan(1) fails NotEnoughSockets { wanted: 1, free: 0 }
+  expect board.place(1) fails NotEnoughSockets { wanted: 1, free: 0 }
+  expect board.plan(0).list() == []
+
+  board.clear_short(127)
+  expect board.plan(8).list() == [120, 121, 122, 123, 124, 125, 126, 127]
+  expect board.plan(9) fails NotEnoughSockets { wanted: 9, free: 8 }
+}
+
+test "a cleared short leaves its channel's parts suspect, and its free sockets take new ones" {
+  var board = with_parts(3)
+  _ = board.report_short(7)
+  _ = board.report_failure(1)
+  board.clear_short(7)
+  expect "{board.counts(0)}"
+    == "channel 0: 2 occupied, 1 failed, 0 masked, 0 shorted, 5 usable, 2 suspect, 1 to pull"
+  expect board.place(5).list() == [3, 4, 5, 6, 7]
+  expect board.suspect.list() == [0, 2]
+}
