@@ -1,5 +1,6 @@
 // Tracks which of a burn-in board's 128 sockets hold parts, have failed or are masked, and plans
-// where to place a lot of parts.
+// where to place a lot of parts. This file has the board's rules, and then its calls. Its parts
+// have the calls' refusals, the report for the log, and saving and loading.
 
 pub module
 
@@ -10,15 +11,26 @@ must terminate
 import ./record { Contents }
 import ./sockets { channel_count, socket_count, sockets_per_channel }
 
+part refusals, report, saving
+
 pub type Socket = sockets.Socket
 pub type Channel = sockets.Channel
 pub type SocketSet = sockets.SocketSet
-pub type UnreadableLine = record.UnreadableLine
-pub type DamagedRecord = record.DamagedRecord
 
 // A short's place among those of its channel, in the order that they were reported. The earliest is
 // 1, and a socket that has no short is 0.
 type Rank = u8 where it <= sockets_per_channel
+
+// ## Rules
+
+// The rule for where a part may go, stated for one socket. It's only for claims.
+pub spec fn Board.is_usable(self, socket: Socket) -> Bool {
+  not @occupied.has(socket)
+    and not @to_pull.has(socket)
+    and not @failed.has(socket)
+    and not @masked.has(socket)
+    and not @shorted.touches(socket.channel())
+}
 
 pub type Board {
   pub readonly occupied: SocketSet,
@@ -150,93 +162,12 @@ pub type Board {
 
 pub Board is Equal
 
-pub data SocketOccupied { socket: Socket }
-
-SocketOccupied is Shown {
-  fn text(self) -> Text {
-    "socket {@socket} holds a part, so unload it before masking it"
-  }
+// Whether two shorts of one channel are both on the record, and were reported in this order.
+pub spec fn Board.shorted_before(self, earlier: Socket, later: Socket) -> Bool {
+  earlier.channel() == later.channel() and 0 < @ranks[Int(earlier)] < @ranks[Int(later)]
 }
 
-pub data PartNotPulled { socket: Socket }
-
-PartNotPulled is Shown {
-  fn text(self) -> Text {
-    "socket {@socket} holds a part, so unload it before clearing its failure"
-  }
-}
-
-pub data NotEnoughSockets { wanted: Size, free: Size }
-
-NotEnoughSockets is Shown {
-  fn text(self) -> Text {
-    "can't place {@wanted.with_noun("part", "parts")} with {@free.with_noun("socket", "sockets")} free"
-  }
-}
-
-pub data SocketNotOccupied { socket: Socket }
-
-SocketNotOccupied is Shown {
-  fn text(self) -> Text { "socket {@socket} isn't occupied" }
-}
-
-pub data SocketNotUsable { socket: Socket }
-
-SocketNotUsable is Shown {
-  fn text(self) -> Text { "socket {@socket} can't take a part" }
-}
-
-// The ways in which a socket can break a board's rules.
-pub table Fault        | words: Str {
-  occupied_and_failed  | "is both occupied and failed"
-  occupied_and_masked  | "is both occupied and masked"
-  down_not_suspect     | "sat through a short but isn't suspect"
-  suspect_not_occupied | "is suspect but isn't occupied"
-  to_pull_not_failed   | "has a part to pull but isn't failed"
-}
-
-// A record is intact, but describes a board that can't exist. This is its lowest socket at fault.
-pub data ImpossibleBoard { socket: Socket, fault: Fault }
-
-ImpossibleBoard is Shown {
-  fn text(self) -> Text { "socket {@socket} {@fault.words}" }
-}
-
-// One channel's line in the board's log. A socket may be in several counts, as when it's both
-// masked and failed, so they needn't add up to eight.
-pub data ChannelCounts {
-  channel: Channel,
-  occupied: Size,
-  failed: Size,
-  masked: Size,
-  shorted: Size,
-  usable: Size,
-  suspect: Size,
-  to_pull: Size,
-  cause: Socket?,
-}
-
-ChannelCounts is Shown {
-  fn text(self) -> Text {
-    // The lab keeps this line, so each number has to be beside its own label.
-    spec numbers = "channel {@channel}: {@occupied} occupied, {@failed} failed, {@masked} masked, "
-      + "{@shorted} shorted, {@usable} usable"
-      + (if @suspect == 0 { "" } else { ", {@suspect} suspect" })
-      + (if @to_pull == 0 { "" } else { ", {@to_pull} to pull" })
-
-    claim if @cause is some(socket) {
-      result == numbers + " (down since socket {socket} shorted)"
-    } else {
-      result == numbers
-    }
-
-    counts = "{@occupied} occupied, {@failed} failed, {@masked} masked, {@shorted} shorted, {@usable} usable"
-    suspect = if @suspect > 0 { ", {@suspect} suspect" } else { "" }
-    to_pull = if @to_pull > 0 { ", {@to_pull} to pull" } else { "" }
-    status = if @cause is some(socket) { " (down since socket {socket} shorted)" } else { "" }
-    "channel {@channel}: {counts}{suspect}{to_pull}{status}"
-  }
-}
+// ## Calls
 
 // Returns an empty board, all of whose sockets are usable.
 pub fn Board.new() -> Board {
@@ -283,52 +214,6 @@ pub fn Board.cause(self, channel: Channel) -> Socket? {
   first = Int(channel) * sockets_per_channel
   offset = try @ranks[first..first + sockets_per_channel].find(1)
   Socket(first + offset)
-}
-
-pub fn Board.counts(self, channel: Channel) -> ChannelCounts {
-  claim result.channel == channel and result.cause == @cause(channel)
-  claim result.occupied == @occupied.count_in(channel)
-  claim result.failed == @failed.count_in(channel)
-  claim result.masked == @masked.count_in(channel)
-  claim result.shorted == @shorted.count_in(channel)
-  claim result.usable == @usable().count_in(channel)
-  claim result.suspect == @suspect.count_in(channel)
-  claim result.to_pull == @to_pull.count_in(channel)
-
-  // The log never offers a socket of a channel that's down, and never shows a short without its
-  // cause.
-  claim if result.shorted > 0 { result.usable == 0 }
-  claim (result.cause is not none) == (result.shorted > 0)
-
-  ChannelCounts {
-    channel,
-    occupied: @occupied.in_channel(channel).size(),
-    failed: @failed.in_channel(channel).size(),
-    masked: @masked.in_channel(channel).size(),
-    shorted: @shorted.in_channel(channel).size(),
-    usable: @usable().in_channel(channel).size(),
-    suspect: @suspect.in_channel(channel).size(),
-    to_pull: @to_pull.in_channel(channel).size(),
-    cause: @cause(channel),
-  }
-}
-
-// Returns the counts of all sixteen channels, in order.
-pub fn Board.report(self) -> List<ChannelCounts> {
-  claim result.size == 16
-  claim every channel: Channel { result[Int(channel)] == @counts(channel) }
-
-  // The log loses no part and shows none twice, and a lot fits exactly when the log has room for
-  // it.
-  claim result.sum(counts => counts.occupied) == @occupied.size()
-  claim result.sum(counts => counts.to_pull) == @to_pull.size()
-  claim result.sum(counts => counts.usable) == @usable().size()
-
-  lines = List.filled_by(channel_count, number => @counts(Channel(number)))
-  proof sockets.channels_add_up(@occupied, lines, counts => counts.occupied)
-  proof sockets.channels_add_up(@to_pull, lines, counts => counts.to_pull)
-  proof sockets.channels_add_up(@usable(), lines, counts => counts.usable)
-  lines
 }
 
 // Returns the sockets that `place` would fill, which are the usable ones with the lowest numbers.
@@ -566,200 +451,6 @@ pub fn Board.clear_short(edit self, socket: Socket) {
     spec was = if rank < cleared { rank } else { rank + 1 }
     prove any other: Socket {
       other.channel() == channel and (old @ranks)[Int(other)] == was
-    }
-  }
-}
-
-// Returns the board's record, as eight lines of text for the caller to store.
-pub fn Board.save(self) -> Text {
-  claim result == record.record_text(@contents())
-
-  record.write(@contents())
-}
-
-// Returns the board that a record describes. It never repairs a record, since a guess could put a
-// part on a shorted driver. The text may be given as a file's bytes, which needn't be UTF-8.
-pub fn Board.load(text: [u8]) -> Board fails UnreadableLine | DamagedRecord | ImpossibleBoard {
-  claim every board: Board {
-    if text == board.save() { succeeds and result == board }
-  }
-
-  // A copy loads too, though a lone carriage return may be refused (see `record.may_hide_a_byte`).
-  claim every board: Board {
-    if text.replace("\r\n", "\n") == board.save() and text.count_of('\r') != 1 {
-      succeeds and result == board
-    }
-  }
-
-  // Nothing in a record is repaired, dropped or guessed at.
-  claim if succeeds { result.save() == text.replace("\r\n", "\n") }
-
-  // A record that's cut short or has one character replaced is refused. A character is either one
-  // byte, or isn't ASCII.
-  claim every board: Board {
-    if record.is_cut_short(text, board.save()) or record.has_one_change(text, board.save()) {
-      fails
-    }
-  }
-
-  claim if text.any(byte => byte >= 0x80) { fails }
-
-  proof if not text.has('\r') { record.nothing_to_ignore(text) }
-  Board.from_contents(record.read(text))
-}
-
-fn Board.from_contents(contents: Contents) -> Board fails ImpossibleBoard {
-  proved require record.is_in_order(contents.shorts)
-  claim every board: Board {
-    if board.contents() == contents { succeeds and result == board }
-  }
-
-  claim if succeeds { result.contents() == contents }
-
-  var shorts_only = Board.new()
-  for at, short in contents.shorts {
-    invariant shorts_only.has_shorts(contents.shorts[..at])
-
-    _ = shorts_only.report_short(short)
-  }
-
-  down = shorts_only.down()
-  for number in 0..socket_count {
-    socket = Socket(number)
-    if fault_at(contents, socket, down.has(socket)) is some(fault) {
-      fail ImpossibleBoard { socket, fault }
-    }
-  }
-
-  board = Board {
-    ..shorts_only,
-    occupied: contents.occupied,
-    failed: contents.failed,
-    masked: contents.masked,
-    suspect: contents.suspect,
-    to_pull: contents.to_pull,
-  }
-
-  proof one_list_of_shorts(board, board.contents().shorts, contents.shorts)
-  prove every saved: Board {
-    if saved.contents() == contents { saved == board }
-  } by {
-    same_ranks(saved, board, contents.shorts, sockets_per_channel)
-  }
-
-  board
-}
-
-// Returns the first of a board's rules that a record breaks at this socket, if it breaks any.
-fn fault_at(contents: Contents, socket: Socket, is_down: Bool) -> Fault? {
-  is_occupied = contents.occupied.has(socket)
-  is_failed = contents.failed.has(socket)
-  is_suspect = contents.suspect.has(socket)
-
-  if is_occupied and is_failed { return :occupied_and_failed }
-  if is_occupied and contents.masked.has(socket) { return :occupied_and_masked }
-  if is_occupied and is_down and not is_suspect { return :down_not_suspect }
-  if is_suspect and not is_occupied { return :suspect_not_occupied }
-  if contents.to_pull.has(socket) and not is_failed { return :to_pull_not_failed }
-  none
-}
-
-fn Board.contents(self) -> Contents {
-  claim @has_shorts(result.shorts)
-  claim record.is_in_order(result.shorts)
-
-  Contents {
-    occupied: @occupied,
-    failed: @failed,
-    masked: @masked,
-    shorts: @shorted.list().sorted_by(short => (Int(short.channel()), @ranks[Int(short)])),
-    suspect: @suspect,
-    to_pull: @to_pull,
-  }
-}
-
-// The rule for where a part may go, stated for one socket. It's only for claims.
-pub spec fn Board.is_usable(self, socket: Socket) -> Bool {
-  not @occupied.has(socket)
-    and not @to_pull.has(socket)
-    and not @failed.has(socket)
-    and not @masked.has(socket)
-    and not @shorted.touches(socket.channel())
-}
-
-// Whether two shorts of one channel are both on the record, and were reported in this order.
-pub spec fn Board.shorted_before(self, earlier: Socket, later: Socket) -> Bool {
-  earlier.channel() == later.channel() and 0 < @ranks[Int(earlier)] < @ranks[Int(later)]
-}
-
-// Whether these are the board's shorts, by rising channel and then in the order they were reported.
-spec fn Board.has_shorts(self, shorts: [Socket]) -> Bool {
-  (every socket: Socket { shorts.has(socket) == @shorted.has(socket) })
-    and every later in 0..shorts.size {
-      every earlier in 0..later {
-        shorts[earlier].channel() < shorts[later].channel()
-          or @shorted_before(shorts[earlier], shorts[later])
-      }
-    }
-}
-
-proof fn one_list_of_shorts(board: Board, a: [Socket], b: [Socket]) {
-  require board.has_shorts(a), board.has_shorts(b)
-
-  claim a == b
-
-  same_start(board, a, b, min(a.size, b.size))
-  prove if a.size < b.size { a.has(b[a.size]) }
-  prove if b.size < a.size { b.has(a[b.size]) }
-}
-
-proof fn same_start(board: Board, a: [Socket], b: [Socket], end: Int) {
-  require board.has_shorts(a), board.has_shorts(b), 0 <= end <= min(a.size, b.size)
-  decreases end
-
-  claim every at in 0..end { a[at] == b[at] }
-
-  if end > 0 {
-    same_start(board, a, b, end - 1)
-    prove a.has(b[end - 1]) and b.has(a[end - 1])
-  }
-}
-
-// Boards that have the same shorts in the same order give them the same ranks.
-proof fn same_ranks(a: Board, b: Board, shorts: [Socket], highest: Int) {
-  require a.has_shorts(shorts), b.has_shorts(shorts), 0 <= highest <= sockets_per_channel
-  decreases highest
-
-  claim a.shorted == b.shorted
-  claim every socket: Socket {
-    if min(a.ranks[Int(socket)], b.ranks[Int(socket)]) <= highest {
-      a.ranks[Int(socket)] == b.ranks[Int(socket)]
-    }
-  }
-
-  sockets.equal_if_same_sockets(a.shorted, b.shorted)
-  if highest > 0 {
-    same_ranks(a, b, shorts, highest - 1)
-    prove every socket: Socket {
-      every other: Socket {
-        a.shorted_before(socket, other) == b.shorted_before(socket, other)
-      }
-    }
-
-    prove every socket: Socket {
-      if a.ranks[Int(socket)] == highest { b.ranks[Int(socket)] == highest }
-    } by {
-      prove any other: Socket {
-        other.channel() == socket.channel() and b.ranks[Int(other)] == highest
-      }
-    }
-
-    prove every socket: Socket {
-      if b.ranks[Int(socket)] == highest { a.ranks[Int(socket)] == highest }
-    } by {
-      prove any other: Socket {
-        other.channel() == socket.channel() and a.ranks[Int(other)] == highest
-      }
     }
   }
 }

@@ -6,7 +6,7 @@ set -eu
 
 copy=$(mktemp -d)
 trap 'rm -rf "$copy"' EXIT
-cp package.stet record.stet sockets.stet "$copy"
+cp ./*.stet "$copy"
 
 prove() {
   printf '\n%s\n' "$2" | cat burnin.stet - > "$copy/burnin.stet"
