@@ -9,6 +9,7 @@ must not panic
 must terminate
 
 import ./record { Contents }
+import ./short_order { ShortOrder }
 import ./sockets { channel_count, socket_count, sockets_per_channel }
 
 part refusals, report, saving
@@ -16,10 +17,6 @@ part refusals, report, saving
 pub type Socket = sockets.Socket
 pub type Channel = sockets.Channel
 pub type SocketSet = sockets.SocketSet
-
-// A short's place among those of its channel, in the order that they were reported. The earliest is
-// 1, and a socket that has no short is 0.
-type Rank = u8 where it <= sockets_per_channel
 
 // ## Rules
 
@@ -41,8 +38,7 @@ pub type Board {
   pub readonly suspect: SocketSet,
   // The failed sockets that still hold a part.
   pub readonly to_pull: SocketSet,
-  // One for each socket. Lists would be simpler, but a Board would stop being a plain value.
-  ranks: [Rank; socket_count],
+  order: ShortOrder,
 }
   // No socket is both occupied and failed or masked.
   claim every socket: Socket {
@@ -60,24 +56,7 @@ pub type Board {
   // A socket stays failed while it has a part to pull, which keeps later lots off that part.
   claim @failed.has_all(@to_pull)
 
-  // A channel's shorts are ranked from 1 with no ties or gaps, so boards whose shorts are in the
-  // same order are equal, however they got there.
-  claim every socket: Socket {
-    (@ranks[Int(socket)] > 0) == @shorted.has(socket)
-      and @ranks[Int(socket)] <= @shorted.count_in(socket.channel())
-  }
-  claim every socket: Socket {
-    every other: Socket {
-      if @shorted.has(socket) and other != socket and other.channel() == socket.channel() {
-        @ranks[Int(other)] != @ranks[Int(socket)]
-      }
-    }
-  }
-  claim every channel: Channel {
-    every rank in 1..=@shorted.count_in(channel) {
-      any socket: Socket { socket.channel() == channel and @ranks[Int(socket)] == rank }
-    }
-  }
+  claim every socket: Socket { @order.has(socket) == @shorted.has(socket) }
 
   // The rest are about changes, and also bind any method that's added later.
 
@@ -164,7 +143,7 @@ pub Board is Equal
 
 // Whether two shorts of one channel are both on the record, and were reported in this order.
 pub spec fn Board.shorted_before(self, earlier: Socket, later: Socket) -> Bool {
-  earlier.channel() == later.channel() and 0 < @ranks[Int(earlier)] < @ranks[Int(later)]
+  @order.is_before(earlier, later)
 }
 
 // ## Calls
@@ -181,7 +160,7 @@ pub fn Board.new() -> Board {
     shorted: nothing,
     suspect: nothing,
     to_pull: nothing,
-    ranks: [0; socket_count],
+    order: ShortOrder.empty(),
   }
 }
 
@@ -211,9 +190,7 @@ pub fn Board.cause(self, channel: Channel) -> Socket? {
     }
   }
 
-  first = Int(channel) * sockets_per_channel
-  offset = try @ranks[first..first + sockets_per_channel].find(1)
-  Socket(first + offset)
+  @order.earliest(channel)
 }
 
 // Returns the sockets that `place` would fill, which are the usable ones with the lowest numbers.
@@ -378,7 +355,7 @@ pub fn Board.report_short(edit self, socket: Socket) -> SocketSet {
   claim self == Board {
     ..old self,
     shorted: (old @shorted).including(socket),
-    ranks: @ranks,
+    order: @order,
     suspect: @suspect,
   }
 
@@ -396,10 +373,9 @@ pub fn Board.report_short(edit self, socket: Socket) -> SocketSet {
     @is_usable(other) == ((old self).is_usable(other) and other.channel() != channel)
   }
 
-  proof sockets.counts_with_and_without(@shorted, socket)
   if not @shorted.has(socket) {
     @shorted = @shorted.including(socket)
-    @ranks[Int(socket)] = Rank(@shorted.in_channel(socket.channel()).size())
+    @order.add(socket)
     @suspect = @suspect.union(@occupied.in_channel(socket.channel()))
   }
 
@@ -411,7 +387,7 @@ pub fn Board.report_short(edit self, socket: Socket) -> SocketSet {
 pub fn Board.clear_short(edit self, socket: Socket) {
   spec channel = socket.channel()
 
-  claim self == Board { ..old self, shorted: (old @shorted).excluding(socket), ranks: @ranks }
+  claim self == Board { ..old self, shorted: (old @shorted).excluding(socket), order: @order }
   claim if not (old @shorted).has(socket) { self == old self }
   claim every other: Channel {
     if other != channel { @cause(other) == (old self).cause(other) }
@@ -428,29 +404,8 @@ pub fn Board.clear_short(edit self, socket: Socket) {
       }
   }
 
-  proof sockets.counts_with_and_without(@shorted, socket)
-  if not @shorted.has(socket) { return }
-
-  cleared = @ranks[Int(socket)]
-  first = Int(socket.channel()) * sockets_per_channel
-  for number in first..first + sockets_per_channel {
-    invariant every at in 0..socket_count {
-      @ranks[at] == (old @ranks)[at] - Int(first <= at < number and (old @ranks)[at] > cleared)
-    }
-
-    if @ranks[number] > cleared { @ranks[number] -= 1 }
-  }
-
-  @ranks[Int(socket)] = 0
-  @shorted = @shorted.excluding(socket)
-
-  // Each rank from the cleared one up is now held by the short that had the next.
-  prove every rank in 1..=@shorted.count_in(channel) {
-    any other: Socket { other.channel() == channel and @ranks[Int(other)] == rank }
-  } by {
-    spec was = if rank < cleared { rank } else { rank + 1 }
-    prove any other: Socket {
-      other.channel() == channel and (old @ranks)[Int(other)] == was
-    }
+  if @shorted.has(socket) {
+    @shorted = @shorted.excluding(socket)
+    @order.remove(socket)
   }
 }

@@ -70,7 +70,7 @@ fn Board.from_contents(contents: Contents) -> Board fails ImpossibleBoard {
 
   var shorts_only = Board.new()
   for at, short in contents.shorts {
-    invariant shorts_only.has_shorts(contents.shorts[..at])
+    invariant shorts_only.order.is_listed_by(contents.shorts[..at])
 
     _ = shorts_only.report_short(short)
   }
@@ -92,11 +92,12 @@ fn Board.from_contents(contents: Contents) -> Board fails ImpossibleBoard {
     to_pull: contents.to_pull,
   }
 
-  proof one_list_of_shorts(board, board.contents().shorts, contents.shorts)
+  proof short_order.one_list_of_shorts(board.order, board.contents().shorts, contents.shorts)
   prove every saved: Board {
     if saved.contents() == contents { saved == board }
   } by {
-    same_ranks(saved, board, contents.shorts, sockets_per_channel)
+    short_order.same_ranks(saved.order, board.order, contents.shorts, sockets_per_channel)
+    sockets.equal_if_same_sockets(saved.shorted, board.shorted)
   }
 
   board
@@ -117,87 +118,15 @@ fn fault_at(contents: Contents, socket: Socket, is_down: Bool) -> Fault? {
 }
 
 fn Board.contents(self) -> Contents {
-  claim @has_shorts(result.shorts)
+  claim @order.is_listed_by(result.shorts)
   claim record.is_in_order(result.shorts)
 
   Contents {
     occupied: @occupied,
     failed: @failed,
     masked: @masked,
-    shorts: @shorted.list().sorted_by(short => (Int(short.channel()), @ranks[Int(short)])),
+    shorts: @order.list(),
     suspect: @suspect,
     to_pull: @to_pull,
-  }
-}
-
-// Whether these are the board's shorts, by rising channel and then in the order they were reported.
-spec fn Board.has_shorts(self, shorts: [Socket]) -> Bool {
-  (every socket: Socket { shorts.has(socket) == @shorted.has(socket) })
-    and every later in 0..shorts.size {
-      every earlier in 0..later {
-        shorts[earlier].channel() < shorts[later].channel()
-          or @shorted_before(shorts[earlier], shorts[later])
-      }
-    }
-}
-
-proof fn one_list_of_shorts(board: Board, a: [Socket], b: [Socket]) {
-  require board.has_shorts(a), board.has_shorts(b)
-
-  claim a == b
-
-  same_start(board, a, b, min(a.size, b.size))
-  prove if a.size < b.size { a.has(b[a.size]) }
-  prove if b.size < a.size { b.has(a[b.size]) }
-}
-
-proof fn same_start(board: Board, a: [Socket], b: [Socket], end: Int) {
-  require board.has_shorts(a), board.has_shorts(b), 0 <= end <= min(a.size, b.size)
-  decreases end
-
-  claim every at in 0..end { a[at] == b[at] }
-
-  if end > 0 {
-    same_start(board, a, b, end - 1)
-    prove a.has(b[end - 1]) and b.has(a[end - 1])
-  }
-}
-
-// Boards that have the same shorts in the same order give them the same ranks.
-proof fn same_ranks(a: Board, b: Board, shorts: [Socket], highest: Int) {
-  require a.has_shorts(shorts), b.has_shorts(shorts), 0 <= highest <= sockets_per_channel
-  decreases highest
-
-  claim a.shorted == b.shorted
-  claim every socket: Socket {
-    if min(a.ranks[Int(socket)], b.ranks[Int(socket)]) <= highest {
-      a.ranks[Int(socket)] == b.ranks[Int(socket)]
-    }
-  }
-
-  sockets.equal_if_same_sockets(a.shorted, b.shorted)
-  if highest > 0 {
-    same_ranks(a, b, shorts, highest - 1)
-    prove every socket: Socket {
-      every other: Socket {
-        a.shorted_before(socket, other) == b.shorted_before(socket, other)
-      }
-    }
-
-    prove every socket: Socket {
-      if a.ranks[Int(socket)] == highest { b.ranks[Int(socket)] == highest }
-    } by {
-      prove any other: Socket {
-        other.channel() == socket.channel() and b.ranks[Int(other)] == highest
-      }
-    }
-
-    prove every socket: Socket {
-      if b.ranks[Int(socket)] == highest { a.ranks[Int(socket)] == highest }
-    } by {
-      prove any other: Socket {
-        other.channel() == socket.channel() and a.ranks[Int(other)] == highest
-      }
-    }
   }
 }

@@ -17,6 +17,12 @@ pub fn Socket.channel(self) -> Channel {
   Channel(Int(self) / sockets_per_channel)
 }
 
+// Returns the number of the channel's first socket, and the number after its last.
+internal fn Channel.socket_range(self) -> (Int, Int) {
+  start = Int(self) * sockets_per_channel
+  (start, start + sockets_per_channel)
+}
+
 // Bit n is set if socket n is in the set, so each byte is one channel.
 pub type SocketSet { bits: U128 }
 
@@ -294,21 +300,6 @@ pub proof fn size_after_move(set: SocketSet, from: Socket, to: Socket) {
 
   one_more_socket(set, from, 0, socket_count)
   one_more_socket(set.excluding(from), to, 0, socket_count)
-}
-
-// Adding or removing a socket changes its own channel's count by one at most, and no other's.
-pub proof fn counts_with_and_without(set: SocketSet, socket: Socket) {
-  claim every channel: Channel {
-    set.including(socket).count_in(channel)
-      == set.count_in(channel) + Int(socket.channel() == channel and not set.has(socket))
-  } by {
-    one_more_socket(set, socket, 8 * Int(channel), 8 * Int(channel) + 8)
-  }
-
-  claim every channel: Channel {
-    set.excluding(socket).count_in(channel)
-      == set.count_in(channel) - Int(socket.channel() == channel and set.has(socket))
-  }
 }
 
 proof fn one_more_socket(set: SocketSet, socket: Socket, first: Int, end: Int) {

@@ -49,5 +49,5 @@ for field in occupied failed masked shorted suspect to_pull; do
   accepted "Console.print(\"{board.$field}\")"
   refused private-field "board.$field = burnin.SocketSet.only(1)"
 done
-refused private-field 'board.ranks[0] = 0'
+refused private-field 'board.order = burnin.Board.new().order'
 refused private-field 'board = burnin.Board { ..board, masked: burnin.SocketSet.only(1) }'
