@@ -10,7 +10,7 @@ must terminate
 
 import ./record { Contents }
 import ./short_order { ShortOrder }
-import ./sockets { channel_count, socket_count, sockets_per_channel }
+import ./sockets { channel_count, socket_count }
 
 part refusals, report, saving
 

@@ -3,16 +3,17 @@
 
 import codec
 import crc
+import ./short_order { ShortOrder }
 import ./sockets { Socket, SocketSet, socket_count }
 
 const heading = "burn-in board 1\n"
 
-// What a record says. The shorts go by rising channel, and then in the order they were reported.
+// What a record says.
 pub data Contents {
   occupied: SocketSet,
   failed: SocketSet,
   masked: SocketSet,
-  shorts: List<Socket>,
+  shorts: ShortOrder,
   suspect: SocketSet,
   to_pull: SocketSet,
 }
@@ -43,7 +44,7 @@ pub fn write(contents: Contents) -> Text {
     + "occupied: {write_list(runs_of(contents.occupied))}\n"
     + "failed: {write_list(runs_of(contents.failed))}\n"
     + "masked: {write_list(runs_of(contents.masked))}\n"
-    + "shorted: {write_list(singles(contents.shorts))}\n"
+    + "shorted: {write_list(singles(contents.shorts.list()))}\n"
     + "suspect: {write_list(runs_of(contents.suspect))}\n"
     + "to pull: {write_list(runs_of(contents.to_pull))}\n"
 
@@ -96,15 +97,11 @@ fn singles(shorts: [Socket]) -> List<Run> { shorts.map(short => Run { first: sho
 // reader can't take a second spelling of anything.
 
 pub fn read(text: [u8]) -> Contents fails UnreadableLine | DamagedRecord {
-  claim if succeeds {
-    is_in_order(result.shorts) and record_text(result) == text.replace("\r\n", "\n")
-  }
+  claim if succeeds { record_text(result) == text.replace("\r\n", "\n") }
 
   claim if succeeds {
     every saved: Contents {
-      if is_in_order(saved.shorts) {
-        not is_cut_short(text, record_text(saved)) and not has_one_change(text, record_text(saved))
-      }
+      not is_cut_short(text, record_text(saved)) and not has_one_change(text, record_text(saved))
     }
   }
 
@@ -113,9 +110,7 @@ pub fn read(text: [u8]) -> Contents fails UnreadableLine | DamagedRecord {
   }
 
   claim every contents: Contents {
-    if is_in_order(contents.shorts)
-        and text.replace("\r\n", "\n") == record_text(contents)
-        and text.count_of('\r') != 1 {
+    if text.replace("\r\n", "\n") == record_text(contents) and text.count_of('\r') != 1 {
       succeeds and result == contents
     }
   }
@@ -143,9 +138,7 @@ pub fn read(text: [u8]) -> Contents fails UnreadableLine | DamagedRecord {
 fn may_hide_a_byte(text: [u8]) -> Bool {
   claim if result { text.count_of('\r') == 1 }
   claim every saved: Contents {
-    if is_in_order(saved.shorts) and has_one_change(text, record_text(saved)) and text.has('\r') {
-      result
-    }
+    if has_one_change(text, record_text(saved)) and text.has('\r') { result }
   }
 
   at = text.find('\r') else return false
@@ -154,9 +147,7 @@ fn may_hide_a_byte(text: [u8]) -> Bool {
   var mended = copy text
   for byte in 0..256 {
     invariant every saved: Contents {
-      if is_in_order(saved.shorts) and has_one_change(text, record_text(saved)) {
-        byte <= record_text(saved)[at]
-      }
+      if has_one_change(text, record_text(saved)) { byte <= record_text(saved)[at] }
     }
 
     mended[at] = u8(byte)
@@ -169,11 +160,9 @@ fn may_hide_a_byte(text: [u8]) -> Bool {
 
 // Reads a record that has no carriage returns.
 fn read_exact(text: [u8]) -> Contents fails UnreadableLine | DamagedRecord {
-  claim if succeeds { is_in_order(result.shorts) and record_text(result) == text }
+  claim if succeeds { record_text(result) == text }
   claim every contents: Contents {
-    if is_in_order(contents.shorts) and text == record_text(contents) {
-      succeeds and result == contents
-    }
+    if text == record_text(contents) { succeeds and result == contents }
   }
 
   var lines = Lines { rest: text.strip_prefix(heading) else fail UnreadableLine { line: 1 } }
@@ -189,7 +178,7 @@ fn read_exact(text: [u8]) -> Contents fails UnreadableLine | DamagedRecord {
   if check != check_of(body).bytes { fail DamagedRecord {} }
 
   prove every saved: Contents {
-    if is_in_order(saved.shorts) and text == record_text(saved) {
+    if text == record_text(saved) {
       Contents { occupied, failed, masked, shorts, suspect, to_pull } == saved
     }
   } by {
@@ -224,20 +213,15 @@ fn Lines.read_set(edit self, label: [u8]) -> SocketSet? {
   if write_list(runs_of(set)).bytes == list { set } else { none }
 }
 
-fn Lines.read_shorts(edit self, label: [u8]) -> List<Socket>? {
-  claim if result is some(shorts) {
-    is_in_order(shorts) and old @rest == line_text(label, shorts_text(shorts)) + @rest
-  }
-
-  claim every shorts: List<Socket> {
-    if is_in_order(shorts) and (old @rest).starts_with(line_text(label, shorts_text(shorts))) {
-      result == shorts
-    }
+fn Lines.read_shorts(edit self, label: [u8]) -> ShortOrder? {
+  claim if result is some(shorts) { old @rest == line_text(label, shorts_text(shorts)) + @rest }
+  claim every shorts: ShortOrder {
+    if (old @rest).starts_with(line_text(label, shorts_text(shorts))) { result == shorts }
   }
 
   list = try @read_line(label)
   shorts = (try parse_list(list)).map(run => run.first)
-  if is_in_order(shorts) and write_list(singles(shorts)).bytes == list { shorts } else { none }
+  if write_list(singles(shorts)).bytes == list { ShortOrder.from_list(shorts) } else { none }
 }
 
 fn Lines.read_check(edit self, label: [u8]) -> [u8]? {
@@ -323,19 +307,6 @@ fn set_of(runs: [Run]) -> SocketSet {
   set
 }
 
-// Whether the shorts go by rising channel, and none is repeated.
-pub fn is_in_order(shorts: [Socket]) -> Bool {
-  claim if result { shorts.size <= socket_count } by {
-    pigeonhole_in_range(shorts, short => Int(short), 0, socket_count)
-  }
-
-  every later in 0..shorts.size {
-    every earlier in 0..later {
-      shorts[earlier] != shorts[later] and shorts[earlier].channel() <= shorts[later].channel()
-    }
-  }
-}
-
 // ## Proofs
 // The rest of this file is never compiled. It starts with the form of a record, for claims to use.
 
@@ -368,8 +339,8 @@ spec fn check_text(body: [u8]) -> List<u8> {
 
 spec fn set_text(set: SocketSet) -> List<u8> { list_text(runs_of(set)) }
 
-spec fn shorts_text(shorts: [Socket]) -> List<u8> {
-  list_text(shorts.map(short => Run { first: short, last: short }))
+spec fn shorts_text(shorts: ShortOrder) -> List<u8> {
+  list_text(shorts.list().map(short => Run { first: short, last: short }))
 }
 
 spec fn list_text(runs: [Run]) -> List<u8> {

@@ -60,22 +60,16 @@ pub fn Board.load(text: [u8]) -> Board fails UnreadableLine | DamagedRecord | Im
   Board.from_contents(record.read(text))
 }
 
+// Returns the board that has these contents, unless they break one of its rules.
 fn Board.from_contents(contents: Contents) -> Board fails ImpossibleBoard {
-  proved require record.is_in_order(contents.shorts)
   claim every board: Board {
     if board.contents() == contents { succeeds and result == board }
   }
 
   claim if succeeds { result.contents() == contents }
 
-  var shorts_only = Board.new()
-  for at, short in contents.shorts {
-    invariant shorts_only.order.is_listed_by(contents.shorts[..at])
-
-    _ = shorts_only.report_short(short)
-  }
-
-  down = shorts_only.down()
+  shorted = contents.shorts.sockets()
+  down = shorted.whole_channels()
   for number in 0..socket_count {
     socket = Socket(number)
     if fault_at(contents, socket, down.has(socket)) is some(fault) {
@@ -83,24 +77,21 @@ fn Board.from_contents(contents: Contents) -> Board fails ImpossibleBoard {
     }
   }
 
-  board = Board {
-    ..shorts_only,
+  prove every board: Board {
+    if board.order == contents.shorts { board.shorted == shorted }
+  } by {
+    sockets.equal_if_same_sockets(board.shorted, shorted)
+  }
+
+  Board {
     occupied: contents.occupied,
     failed: contents.failed,
     masked: contents.masked,
+    shorted,
     suspect: contents.suspect,
     to_pull: contents.to_pull,
+    order: contents.shorts,
   }
-
-  proof short_order.one_list_of_shorts(board.order, board.contents().shorts, contents.shorts)
-  prove every saved: Board {
-    if saved.contents() == contents { saved == board }
-  } by {
-    short_order.same_ranks(saved.order, board.order, contents.shorts, sockets_per_channel)
-    sockets.equal_if_same_sockets(saved.shorted, board.shorted)
-  }
-
-  board
 }
 
 // Returns the first of a board's rules that a record breaks at this socket, if it breaks any.
@@ -118,14 +109,11 @@ fn fault_at(contents: Contents, socket: Socket, is_down: Bool) -> Fault? {
 }
 
 fn Board.contents(self) -> Contents {
-  claim @order.is_listed_by(result.shorts)
-  claim record.is_in_order(result.shorts)
-
   Contents {
     occupied: @occupied,
     failed: @failed,
     masked: @masked,
-    shorts: @order.list(),
+    shorts: @order,
     suspect: @suspect,
     to_pull: @to_pull,
   }

@@ -122,9 +122,37 @@ pub fn ShortOrder.remove(edit self, socket: Socket) {
 
 // Returns the shorts by rising channel, and then in the order that they were reported.
 pub fn ShortOrder.list(self) -> List<Socket> {
-  claim @is_listed_by(result)
+  claim @is_listed_by(result) and result.size <= socket_count
 
   @sockets().list().sorted_by(short => (Int(short.channel()), @ranks[Int(short)]))
+}
+
+// Undoes `list`. Returns none if a socket is repeated, or the shorts don't go by rising channel.
+pub fn ShortOrder.from_list(shorts: [Socket]) -> ShortOrder? {
+  claim if result is some(order) { order.list() == shorts }
+  claim every listed: ShortOrder {
+    if listed.list() == shorts { result == listed }
+  }
+
+  // A list has no ranks, so its shorts are added again in turn. That ranks them just as they were
+  // when they were first reported, with no second copy of the rule.
+  var order = ShortOrder.empty()
+  for at, short in shorts {
+    invariant order.is_listed_by(shorts[..at])
+
+    if order.ranks[Int(short)] != no_short { return none }
+    if at > 0 and short.channel() < shorts[at - 1].channel() { return none }
+    order.add(short)
+  }
+
+  proof one_list_of_shorts(order, order.list(), shorts)
+  prove every listed: ShortOrder {
+    if listed.list() == shorts { listed == order }
+  } by {
+    same_ranks(listed, order, shorts, sockets_per_channel)
+  }
+
+  order
 }
 
 pub fn ShortOrder.sockets(self) -> SocketSet {
@@ -142,7 +170,7 @@ pub fn ShortOrder.sockets(self) -> SocketSet {
 // An order has just one list, and a list has just one order. That's why a record can stand for one.
 
 // Whether these are the shorts, by rising channel and then in the order that they were reported.
-pub spec fn ShortOrder.is_listed_by(self, shorts: [Socket]) -> Bool {
+spec fn ShortOrder.is_listed_by(self, shorts: [Socket]) -> Bool {
   (every socket: Socket { shorts.has(socket) == @has(socket) }) and every later in 0..shorts.size {
     every earlier in 0..later {
       shorts[earlier].channel() < shorts[later].channel()
@@ -153,7 +181,7 @@ pub spec fn ShortOrder.is_listed_by(self, shorts: [Socket]) -> Bool {
 
 // Two lists of one order are the same. They agree as far as the shorter goes, and the longer can't
 // have a short that the other lacks.
-pub proof fn one_list_of_shorts(order: ShortOrder, a: [Socket], b: [Socket]) {
+proof fn one_list_of_shorts(order: ShortOrder, a: [Socket], b: [Socket]) {
   require order.is_listed_by(a), order.is_listed_by(b)
 
   claim a == b
@@ -178,7 +206,7 @@ proof fn same_start(order: ShortOrder, a: [Socket], b: [Socket], end: Int) {
 }
 
 // Two orders that have the same list give the same shorts each rank up to `highest`.
-pub proof fn same_ranks(a: ShortOrder, b: ShortOrder, shorts: [Socket], highest: Int) {
+proof fn same_ranks(a: ShortOrder, b: ShortOrder, shorts: [Socket], highest: Int) {
   require a.is_listed_by(shorts), b.is_listed_by(shorts), 0 <= highest <= sockets_per_channel
   decreases highest
 
