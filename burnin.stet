@@ -375,7 +375,7 @@ pub fn Board.report_short(edit self, socket: Socket) -> SocketSet {
 
   if not @shorted.has(socket) {
     @shorted = @shorted.including(socket)
-    @order.add(socket)
+    @order.add(socket, @shorted)
     @suspect = @suspect.union(@occupied.in_channel(socket.channel()))
   }
 

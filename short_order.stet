@@ -63,9 +63,11 @@ pub fn ShortOrder.earliest(self, channel: Channel) -> Socket? {
   Socket(start + offset)
 }
 
-// Puts a new short after the others of its channel.
-pub fn ShortOrder.add(edit self, socket: Socket) {
+// Puts a new short after the others of its channel. The caller passes the set of all shorts, this
+// one included, since that's quicker to count than the ranks.
+pub fn ShortOrder.add(edit self, socket: Socket, shorted: SocketSet) {
   proved require not @has(socket)
+  proved require every other: Socket { shorted.has(other) == (@has(other) or other == socket) }
 
   claim every other: Socket { @has(other) == ((old self).has(other) or other == socket) }
   claim every earlier: Socket {
@@ -79,15 +81,14 @@ pub fn ShortOrder.add(edit self, socket: Socket) {
     }
   }
 
-  (start, end) = socket.channel().socket_range()
-  @ranks[Int(socket)] = Rank(@ranks[start..end].count(rank => rank != no_short) + 1)
+  channel = socket.channel()
+  @ranks[Int(socket)] = Rank(shorted.in_channel(channel).size())
+  proof same_count(@ranks, shorted, 8 * Int(channel), 8 * Int(channel) + 8)
 }
 
 // Takes a short out, and moves those that came after it up by one.
 pub fn ShortOrder.remove(edit self, socket: Socket) {
   proved require @has(socket)
-
-  spec channel = socket.channel()
 
   claim every other: Socket { @has(other) == ((old self).has(other) and other != socket) }
   claim every earlier: Socket {
@@ -98,7 +99,8 @@ pub fn ShortOrder.remove(edit self, socket: Socket) {
   }
 
   removed = @ranks[Int(socket)]
-  (start, end) = socket.channel().socket_range()
+  channel = socket.channel()
+  (start, end) = channel.socket_range()
   for number in start..end {
     invariant every at in 0..socket_count {
       @ranks[at] == (old @ranks)[at] - Int(start <= at < number and (old @ranks)[at] > removed)
@@ -124,7 +126,20 @@ pub fn ShortOrder.remove(edit self, socket: Socket) {
 pub fn ShortOrder.list(self) -> List<Socket> {
   claim @is_listed_by(result) and result.size <= socket_count
 
-  @sockets().list().sorted_by(short => (Int(short.channel()), @ranks[Int(short)]))
+  var shorts = List<Socket>()
+  for number, rank in @ranks {
+    invariant every socket: Socket {
+      shorts.has(socket) == (@has(socket) and Int(socket) < number)
+    }
+
+    invariant every later in 0..shorts.size {
+      every earlier in 0..later { shorts[earlier] < shorts[later] }
+    }
+
+    if rank != no_short { shorts.push(Socket(number)) }
+  }
+
+  shorts.sorted_by(short => (Int(short.channel()), @ranks[Int(short)]))
 }
 
 // Undoes `list`. Returns none if a socket is repeated, or the shorts don't go by rising channel.
@@ -136,13 +151,15 @@ pub fn ShortOrder.from_list(shorts: [Socket]) -> ShortOrder? {
 
   // A list has no ranks, so its shorts are added again in turn. That ranks them just as they were
   // when they were first reported, with no second copy of the rule.
-  var order = ShortOrder.empty()
+  var order = ShortOrder.empty(), shorted = SocketSet.empty()
   for at, short in shorts {
     invariant order.is_listed_by(shorts[..at])
+    invariant every socket: Socket { shorted.has(socket) == order.has(socket) }
 
-    if order.ranks[Int(short)] != no_short { return none }
+    if shorted.has(short) { return none }
     if at > 0 and short.channel() < shorts[at - 1].channel() { return none }
-    order.add(short)
+    shorted = shorted.including(short)
+    order.add(short, shorted)
   }
 
   proof one_list_of_shorts(order, order.list(), shorts)
@@ -167,7 +184,20 @@ pub fn ShortOrder.sockets(self) -> SocketSet {
 }
 
 // ## Proofs
-// An order has just one list, and a list has just one order. That's why a record can stand for one.
+
+// Counting the shorts in `start..end` gives the same answer by their set as by their ranks.
+proof fn same_count(ranks: [Rank; socket_count], shorted: SocketSet, start: Int, end: Int) {
+  require every socket: Socket { shorted.has(socket) == (ranks[Int(socket)] > 0) }
+  require 0 <= start <= end <= socket_count
+  decreases end
+
+  claim shorted.count_between(start, end) == ranks[start..end].count(rank => rank > 0)
+
+  if start < end { same_count(ranks, shorted, start, end - 1) }
+}
+
+// The rest show that an order has just one list, and a list just one order. That's why a record,
+// which has only the list, loses nothing.
 
 // Whether these are the shorts, by rising channel and then in the order that they were reported.
 spec fn ShortOrder.is_listed_by(self, shorts: [Socket]) -> Bool {

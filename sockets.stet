@@ -228,7 +228,7 @@ pub spec fn SocketSet.is_start_of(self, whole: SocketSet) -> Bool {
 }
 
 // Counts the set's sockets in `first..end`, one at a time.
-spec fn SocketSet.count_between(self, first: Int, end: Int) -> Int {
+internal spec fn SocketSet.count_between(self, first: Int, end: Int) -> Int {
   claim 0 <= result <= max(end - first, 0)
   claim if 0 <= first and end <= socket_count {
     (result > 0) == any socket: Socket { @has(socket) and first <= Int(socket) < end }
