@@ -96,6 +96,8 @@ fn singles(shorts: [Socket]) -> List<Run> { shorts.map(short => Run { first: sho
 // A list is parsed loosely, and then only accepted if it would be written just as it stands. So the
 // reader can't take a second spelling of anything.
 
+// Reads a record, and ignores a carriage return before any of its line feeds, unless that one could
+// be hiding damage.
 pub fn read(text: [u8]) -> Contents fails UnreadableLine | DamagedRecord {
   claim if succeeds { record_text(result) == text.replace("\r\n", "\n") }
 
@@ -110,9 +112,7 @@ pub fn read(text: [u8]) -> Contents fails UnreadableLine | DamagedRecord {
   }
 
   claim every contents: Contents {
-    if text.replace("\r\n", "\n") == record_text(contents) and text.count_of('\r') != 1 {
-      succeeds and result == contents
-    }
+    if is_intact_copy(text, record_text(contents)) { succeeds and result == contents }
   }
 
   contents = read_exact(text.replace("\r\n", "\n"))
@@ -136,7 +136,7 @@ pub fn read(text: [u8]) -> Contents fails UnreadableLine | DamagedRecord {
 // Whether the text is an intact record with one byte replaced by a carriage return. The check can't
 // always tell, since ignoring that byte may leave a shorter record that has the same check.
 fn may_hide_a_byte(text: [u8]) -> Bool {
-  claim if result { text.count_of('\r') == 1 }
+  claim if result { has_lone_return(text) }
   claim every saved: Contents {
     if has_one_change(text, record_text(saved)) and text.has('\r') { result }
   }
@@ -158,7 +158,7 @@ fn may_hide_a_byte(text: [u8]) -> Bool {
   false
 }
 
-// Reads a record that has no carriage returns.
+// Reads a text just as it stands, so any carriage return in it makes its line unreadable.
 fn read_exact(text: [u8]) -> Contents fails UnreadableLine | DamagedRecord {
   claim if succeeds { record_text(result) == text }
   claim every contents: Contents {
@@ -383,11 +383,7 @@ proof fn list_splits(runs: [Run]) {
   }
 }
 
-pub proof fn nothing_to_ignore(text: [u8]) {
-  require not text.has('\r')
-
-  claim text.replace("\r\n", "\n") == text and text.count_of('\r') == 0
-}
+// ## Proofs about damage
 
 pub spec fn is_cut_short(text: [u8], whole: [u8]) -> Bool {
   text.size < whole.size and text == whole[..text.size]
@@ -445,6 +441,27 @@ proof fn same_check_same_crc(a: [u8], b: [u8]) {
   codec.hex_round_trip(big_endian_bytes(crc.crc32_of(0, b), 4))
 }
 
+// ## Proofs about carriage returns
+
+// Whether the text is one that has to be read as this record. That's the record itself, or a copy
+// with carriage returns before two or more of its line feeds. A copy with just one nearly always
+// loads too, but `may_hide_a_byte` can refuse it.
+pub spec fn is_intact_copy(text: [u8], original: [u8]) -> Bool {
+  text == original or (text.replace("\r\n", "\n") == original and not has_lone_return(text))
+}
+
+// Replacing one byte of a record can't give it more than one carriage return, so only a lone one
+// can be hiding such a change.
+spec fn has_lone_return(text: [u8]) -> Bool { text.count_of('\r') == 1 }
+
+// A text with no carriage returns, such as a record that was just saved, is read as it stands.
+proof fn nothing_to_ignore(text: [u8]) {
+  require not text.has('\r')
+
+  claim text.replace("\r\n", "\n") == text and not has_lone_return(text)
+}
+
+// Ignoring carriage returns drops no byte that isn't ASCII, so `read_exact` sees it and refuses it.
 proof fn keeps_high_bytes(text: [u8]) {
   decreases text.size
 

@@ -32,31 +32,24 @@ pub fn Board.save(self) -> Text {
 // Returns the board that a record describes. It never repairs a record, since a guess could put a
 // part on a shorted driver. The text may be given as a file's bytes, which needn't be UTF-8.
 pub fn Board.load(text: [u8]) -> Board fails UnreadableLine | DamagedRecord | ImpossibleBoard {
+  // A saved record gives its board back, and so does a copy that has gained carriage returns.
   claim every board: Board {
-    if text == board.save() { succeeds and result == board }
-  }
-
-  // A copy loads too, though a lone carriage return may be refused (see `record.may_hide_a_byte`).
-  claim every board: Board {
-    if text.replace("\r\n", "\n") == board.save() and text.count_of('\r') != 1 {
-      succeeds and result == board
-    }
+    if record.is_intact_copy(text, board.save()) { succeeds and result == board }
   }
 
   // Nothing in a record is repaired, dropped or guessed at.
   claim if succeeds { result.save() == text.replace("\r\n", "\n") }
 
-  // A record that's cut short or has one character replaced is refused. A character is either one
-  // byte, or isn't ASCII.
+  // A record that's cut short or has one byte replaced is refused.
   claim every board: Board {
     if record.is_cut_short(text, board.save()) or record.has_one_change(text, board.save()) {
       fails
     }
   }
 
+  // So is one with a character replaced by one of several bytes, since those are never ASCII.
   claim if text.any(byte => byte >= 0x80) { fails }
 
-  proof if not text.has('\r') { record.nothing_to_ignore(text) }
   Board.from_contents(record.read(text))
 }
 
