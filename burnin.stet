@@ -130,7 +130,9 @@ pub type Board {
     }
   }
 
-  // Nothing rewrites the cause of a channel while that short is on the record.
+  // Nothing rewrites the cause of a channel while that short is on the record. This follows from
+  // the claim above, but doesn't use `shorted_before`, so that a slip there can't loosen it. It
+  // also saves a caller's proof about a cause from a long search.
   claim every method {
     every channel: Channel {
       if (old self).cause(channel) is some(cause) and @shorted.has(cause) {
