@@ -1,7 +1,7 @@
 // The order in which each channel's shorts were reported, which decides the channel's cause. Only
 // this module knows how that order is stored.
 
-import ./sockets { Channel, Socket, SocketSet, socket_count, sockets_per_channel }
+import ./sockets { Channel, Socket, SocketSet, channel_count, socket_count, sockets_per_channel }
 
 // A short's place among those of its channel. The earliest is 1, and a socket with no short is 0.
 type Rank = u8 where it <= sockets_per_channel
@@ -176,8 +176,20 @@ pub fn ShortOrder.sockets(self) -> SocketSet {
   claim every socket: Socket { result.has(socket) == @has(socket) }
 
   var set = SocketSet.empty()
-  for number, rank in @ranks {
-    if rank != no_short { set = set.including(Socket(number)) }
+  for channel in 0..channel_count {
+    invariant every socket: Socket {
+      set.has(socket) == (@has(socket) and Int(socket) < 8 * channel)
+    }
+
+    // Most channels have no shorts, and one comparison skips all of their sockets.
+    (start, end) = Channel(channel).socket_range()
+    if @ranks[start..end] == [no_short; sockets_per_channel] { continue }
+
+    for number in start..end {
+      invariant every socket: Socket { set.has(socket) == (@has(socket) and Int(socket) < number) }
+
+      if @ranks[number] != no_short { set = set.including(Socket(number)) }
+    }
   }
 
   set
