@@ -1,7 +1,24 @@
 # burnin
-Tracks which of a burn-in board's 128 sockets hold parts, have failed or are masked, plans where to place a lot of parts, and reports counts for the board's log. Sockets are numbered 0 to 127, in sixteen driver channels of eight, so channel 0 drives sockets 0 to 7. One shorted socket takes its whole channel down.
+A reliability lab bakes chips for days to find the weak ones. The chips, or *parts*, sit in the sockets of a *burn-in board*, which powers them while they're in the oven. This Stet package keeps track of such a board for a lab's own programs. It plans where to place each batch, or *lot*, of parts so that none goes in a bad socket, reports counts for the board's log, and saves the board as text.
 
-Add the package with `stet add PATH_TO_THIS_FOLDER lab/burnin`, and then:
+A board has 128 sockets, numbered 0 to 127. They're wired as sixteen *channels* of eight that each share a driver, so channel 0 drives sockets 0 to 7. A socket can be out of use in three ways:
+- A technician *masks* it for maintenance.
+- The tester reports that it has *failed*.
+- The tester reports a *short* in it. That takes its whole channel *down*, since the driver can't be trusted, and the parts in that channel become *suspect*.
+
+The rules on parts, shorts, the log and records are [proved](#whats-proved) for every board. The wording of failures, the exact form of a record and the examples on this page are [only tested](#whats-only-tested).
+
+## Getting started
+In an empty folder, make a project, remove its sample code, and add this package. Write the path of the folder that holds this README in place of `PATH_TO_BURNIN`. Adding it may take a minute, since Stet checks its proofs.
+
+```sh
+stet new oven tool
+cd oven
+rm src/rules.stet src/main.tests test/run.sh
+stet add PATH_TO_BURNIN lab/burnin
+```
+
+Replace src/main.stet with this program, which places a lot, records a short, prints the start of the log and unloads the board:
 
 ```stet
 import lab/burnin { Board, Socket }
@@ -10,6 +27,13 @@ fn main() {
   var board = Board.new()
   board.mask(2)
 
+  lot = board.place(9) catch e {
+    Console.print("only {e.free} sockets are free")
+    return
+  }
+
+  Console.print("put the parts in {lot}")
+
   // Check a number that comes from outside, such as one from the tester.
   reported = 10
   shorted = Socket.of(reported) else {
@@ -17,20 +41,31 @@ fn main() {
     return
   }
 
-  suspect = board.report_short(shorted)
-  if not suspect.is_empty() { Console.print("don't trust the parts in {suspect}") }
+  _ = board.report_short(shorted)
+  for counts in board.report()[..3] { Console.print("{counts}") }
 
-  lot = board.place(9) catch e {
-    Console.print("only {e.free} sockets are free")
-    return
-  }
-
-  Console.print("{lot}")  // [0, 1, 3, 4, 5, 6, 7, 16, 17]
-  for counts in board.report() { Console.print("{counts}") }
+  // Unloading forgets which parts are suspect, so look at those first.
+  if not board.suspect.is_empty() { Console.print("don't trust the parts in {board.suspect}") }
+  emptied = board.unload(board.occupied.union(board.to_pull))
+  Console.print("take the parts out of {emptied}")
 }
 ```
 
-demo/main.stet follows a board through a whole run. A `Board` is a plain value in memory, so keep one for each board in the lab. To keep it across a restart, [save it as a record](#saving-a-board).
+Then `stet run` prints:
+
+```text
+put the parts in [0, 1, 3, 4, 5, 6, 7, 8, 9]
+channel 0: 7 occupied, 0 failed, 1 masked, 0 shorted, 0 usable
+channel 1: 2 occupied, 0 failed, 0 masked, 1 shorted, 0 usable, 2 suspect (down since socket 10 shorted)
+channel 2: 0 occupied, 0 failed, 0 masked, 0 shorted, 8 usable
+don't trust the parts in [8, 9]
+take the parts out of [0, 1, 3, 4, 5, 6, 7, 8, 9]
+```
+
+Each later example on this page also runs as that project's src/main.stet. demo/main.stet follows a board through a longer run.
+
+## The calls
+A `Board` is a plain value in memory, so keep one for each board in the lab. To keep it across a restart, [save it as a record](#saving-a-board).
 
 | Call | What it does |
 |-|-|
@@ -96,6 +131,12 @@ fn main() {
 }
 ```
 
+This prints the sockets from which the rest of the first lot is unloaded:
+
+```text
+[0, 100]
+```
+
 A part in a failed socket stays in its lot's set until it's pulled. A board's record has no lots, so store their sets yourself if you need them after a restart.
 
 ## Saving a board
@@ -132,8 +173,39 @@ fn main() {
 }
 ```
 
+This program writes files, so it doesn't build until the project allows that. In package.stet, replace the line `may read args` in the `limits` block with this one, at the same indent:
+
+```limits
+  may edit ., ..
+```
+
+**That lets the program read and write everything inside the folder above the one that it's run in.** So give each board's folder the same parent, and keep nothing else there, not even the program. The compiler suggests just `may edit .`, which is enough for a record in the working folder, but then every run through a link to another folder is denied. If your links lead further than `..`, write in its place the full path of one folder that's above both the links and the record.
+
+From the project's folder, these commands build the program, run it in one folder, and then run it in another that links to the same record:
+
+```sh
+stet build -o ../place_ten
+mkdir -p ../boards/a ../boards/b
+cd ../boards/a
+../../place_ten
+cd ../b
+ln -s ../a/board.txt board.txt
+../../place_ten
+```
+
+After the build's own lines, they print:
+
+```text
+there's no record yet, so this is a new board
+put the parts in [0, 1, 2, 3, 4, 5, 6, 7, 8, 9]
+put the parts in [10, 11, 12, 13, 14, 15, 16, 17, 18, 19]
+```
+
+**A run that can't print has still recorded its lot,** since it saves first. So look at the record before you try again, or it will have ten parts that were never loaded.
+
 **Share a record by its folder or a symbolic link,** and runs that start at once take turns. A hard link counts as a copy, and a copy is a separate record, so the two would give out the same sockets. Make the record before you link to it, since a link that leads nowhere stops the program. Keep all its runs on one machine, since a lock on an NFS or SMB folder may not keep out another machine's.
 
+## The record
 A record has exactly eight lines, each ending in a line feed:
 
     burn-in board 1
@@ -219,8 +291,9 @@ Loading writes each list out again, and refuses the line unless the two match. T
 - The wording of the failures, and the demo's output, are tested by examples. A printed set is tested at every size.
 - That a record has the form above, with each list under its own label, is tested by examples and against the model. So is which failure a refused text gets, and the line, socket and fault that it names.
 - That a record with just one carriage return loads is tested by examples.
-- demo/restart.tests runs the example of a restart with a kill, a power cut or a failing disk at each step, with two copies at once, and with records that can't be reached. It also checks that no run, however it ends, leaves a file that would shut out another user of the record, though it only imitates that user. test/readme.sh builds it as it's shown here, and runs it on real files. test/sharing.sh starts many runs at once, from folders that reach one record by different links.
-- demo/lots.tests checks the example of keeping track of a lot against a model that follows each part, over generated runs. test/readme.sh checks that it's the code that's shown here.
+- test/readme.sh follows this page from an empty folder, and checks that each example prints what's shown. It then runs the example of a restart on real files, with records that are refused, and with many runs at once from folders that reach one record by different links.
+- demo/restart.tests runs the example of a restart with a kill, a power cut or a failing disk at each step, with two copies at once, and with records that can't be reached. It also checks that no run, however it ends, leaves a file that would shut out another user of the record, though it only imitates that user.
+- demo/lots.tests checks the example of keeping track of a lot against a model that follows each part, over generated runs.
 - That two boards with the same shorts in the same order are equal, however they got there, is tested on generated runs.
 - test/misuse.sh checks that the compiler refuses a socket in place of a channel or the reverse, a literal that's out of range, and a caller's write to a board's fields.
 - test/new_function.sh adds functions that would fill a down channel to a copy of the package, and checks that the proofs refuse them.

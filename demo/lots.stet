@@ -1,3 +1,6 @@
+// This has to match the example under "Keeping track of a lot" in README.md, apart from this
+// comment and the import's name. test/readme.sh checks that, so change the two together.
+
 import burnin { Board, Socket, SocketSet }
 
 // Moves a part, and its lot's set follows it.

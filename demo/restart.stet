@@ -1,3 +1,6 @@
+// This has to match the example under "Saving a board" in README.md, apart from this
+// comment and the import's name. test/readme.sh checks that, so change the two together.
+
 import burnin { Board }
 import file_details
 import io
