@@ -291,7 +291,7 @@ Loading writes each list out again, and refuses the line unless the two match. T
 - The wording of the failures, and the demo's output, are tested by examples. A printed set is tested at every size.
 - That a record has the form above, with each list under its own label, is tested by examples and against the model. So is which failure a refused text gets, and the line, socket and fault that it names.
 - That a record with just one carriage return loads is tested by examples.
-- test/readme.sh follows this page from an empty folder, and checks that each example prints what's shown. It then runs the example of a restart on real files, with records that are refused, and with many runs at once from folders that reach one record by different links.
+- test/readme.sh follows this page from an empty folder, and checks that each example prints what's shown. It then runs the example of a restart on real files, with records that are refused, with output that can't be written, and with many runs at once from folders that reach one record by different links.
 - demo/restart.tests runs the example of a restart with a kill, a power cut or a failing disk at each step, with two copies at once, and with records that can't be reached. It also checks that no run, however it ends, leaves a file that would shut out another user of the record, though it only imitates that user.
 - demo/lots.tests checks the example of keeping track of a lot against a model that follows each part, over generated runs.
 - That two boards with the same shorts in the same order are equal, however they got there, is tested on generated runs.

@@ -133,6 +133,22 @@ for folder in a b; do
   cmp a/board.txt damaged.txt
 done
 
+# Prints the record that README.md shows.
+sample() { sed -n '/^    burn-in board 1$/,/^    check: /s/^    //p' "$package/README.md"; }
+
+sample_with() { sample | sed "s/^occupied: .*/occupied: $1/; s/^check: .*/check: $2/"; }
+
+begin 'a record with carriage returns'
+sample | awk '{ printf "%s\r\n", $0 }' > a/board.txt
+same "$(run_in a)" "$(given 16)"
+sample_with '0-3, 5-9, 16-25' 401501a1 | cmp - a/board.txt
+
+begin "a record whose board can't exist"
+sample_with 0-9 473acb58 > a/board.txt
+same "$(run_in a)" '1: error: socket 4 is both occupied and failed'
+same "$(cd a && "$example" 2> /dev/null)" ''
+sample_with 0-9 473acb58 | cmp - a/board.txt
+
 begin 'a huge record'
 { printf 'burn-in board 1\r\noccupied: '; yes '0-127, ' | tr -d '\n' | head -c 20000000; echo 0; } \
   > a/board.txt
@@ -142,6 +158,30 @@ begin 'two runs in turn'
 same "$(run_in a)" "$new_board"
 same "$(run_in a)" "$(given 10)"
 record_has a/board.txt 0-19 a325c727
+
+# Not every system has /dev/full.
+if [ -c /dev/full ]; then
+  begin "a run that can't print"
+  same "$(run_in a)" "$new_board"
+  same "$(cd a && "$example" > /dev/full 2>&1 || echo $?)" 101
+  record_has a/board.txt 0-19 a325c727
+fi
+
+begin 'a link that leads further than the limits allow'
+same "$(run_in a)" "$new_board"
+mkdir b/deep
+ln -s ../../a/board.txt b/deep/board.txt
+same "$(run_in b/deep | sed 's/: .*|/: /')" '1: error: "board.txt": access is denied'
+record_has a/board.txt 0-9 5a507bb7
+
+# README.md says to list a folder that's above both.
+(
+  cd "$scratch/oven"
+  sed "s|^  may edit \., \.\.\$|  may edit ., $scratch|" package.stet > edited.txt
+  mv edited.txt package.stet
+  stet build -o ../wider
+)
+same "$(example=$scratch/wider; run_in b/deep)" "$(given 10)"
 
 begin 'a folder that a group shares'
 same "$(umask 002; run_in a)" "$new_board"
