@@ -243,7 +243,7 @@ A carriage return just before a line feed is ignored, by the check too. There's 
 ## What's proved
 These hold for every board and every call. Every call also ends, nothing in the package can panic, and each of the board's calls takes any argument of the right type.
 
-Parts:
+These are the rules on parts:
 - A part is never placed in, or moved to, a socket that's masked or failed or that already holds a part, or anywhere in a channel that holds a shorted socket.
 - No socket is both occupied and failed or masked.
 - Asking for n parts when at least n sockets are usable places exactly n, in the lowest of them. Asking for more changes nothing, and reports how many are free.
@@ -252,17 +252,17 @@ Parts:
 - A refused move changes nothing. It names the first socket if that isn't occupied, and otherwise the second.
 - Masking is refused exactly when the socket is occupied, and clearing a failure exactly when it has a part to pull. Each refusal names that socket, and changes nothing.
 
-Shorts:
+These are the rules on shorts:
 - A short takes down its own channel and no other. The channel's cause is the earliest reported of the shorts that it still has, and repeating a short changes nothing.
 - Clearing a short removes just that one, and changes nothing if the socket has none. The channel stays down until its last short is cleared, which restores exactly those of its sockets that aren't masked, failed or occupied. The other channels are left alone.
 - Reporting a short makes every occupied socket of its channel suspect, and no other part ever becomes so. A part stays suspect, wherever it's moved, until it's unloaded or its socket fails.
 
-The log:
+These are the rules on the log:
 - The report has all sixteen channels, in order. Each has its cause, and how many of its sockets are occupied, failed, masked, shorted, usable, suspect and to pull. Its log line shows each number beside its own label, and leaves out each of the last two if it's 0.
 - The report's occupied and to-pull counts add up to the parts on the board, and its usable counts to the largest lot that fits. A channel with a short always shows a cause, and no usable sockets.
 - A set's `list()` has each of its sockets once, in rising order.
 
-Saving and loading:
+These are the rules on saving and loading:
 - Saving any board and loading its record gives an equal board. So does loading a copy that has a carriage return before two or more of its line feeds. Equal boards have the same record.
 - Whatever the text, loading either refuses it, or gives a board that saves as that same text, apart from carriage returns before line feeds. That board never has any of the five faults in the table above.
 - If a saved record is cut short, or has one character replaced by another, and is otherwise untouched, it's refused.
@@ -274,13 +274,15 @@ Saving and loading:
 - The proofs trust a set's `has` to say which sockets are in it, and rely on Stet's standard library, which is proved separately.
 
 ### If you add to the package
+AGENTS.md says what's in each file. **List a new call by hand in calls_never_panic.stet.** Nothing notices one that's missing, and until it's there, it isn't proved to take every board and every argument.
+
 No new function can make a board that has any of the five faults.
 
 A new method of `Board` that takes `edit self` has to prove more:
 - It can't put a part in a masked or failed socket or in a channel that's down, clear two shorts at once, reorder a channel's shorts, or lift a suspect mark from a socket that's still occupied.
 - It can't add a part, or remove a part, a mask, a failure or a short, unless burnin.stet lists it as an exception.
 
-Those two rules don't bind other code, such as a method that returns a new board, or a caller that replaces a whole board with another. Such code could drop a part, a mask or a short. In burnin.stet, it could also add a part to a channel that's down, if it marked that part as suspect.
+Those two rules don't bind other code, such as a method that returns a new board, or a caller that replaces a whole board with another. Such code could drop a part, a mask or a short. In burnin.stet or one of its parts, it could also add a part to a channel that's down, if it marked that part as suspect.
 
 ## What's checked at run time
 `Socket(n)`, `Channel(n)` and a count that's passed as an `Int` are checked in the caller's code, and panic there if they're out of range. Use `Socket.of(n)` and the like for a number from outside. The package's own checks are all proved never to fail.
@@ -288,7 +290,7 @@ Those two rules don't bind other code, such as a method that returns a new board
 Loading writes each list out again, and refuses the line unless the two match. That check on every call is what rules out a second spelling of a list.
 
 ## What's only tested
-- The wording of the failures, and the demo's output, are tested by examples. A printed set is tested at every size.
+- The wording of the failures, and the output of demo/main.stet, are tested by examples. A printed set is tested at every size.
 - That a record has the form above, with each list under its own label, is tested by examples and against the model. So is which failure a refused text gets, and the line, socket and fault that it names.
 - That a record with just one carriage return loads is tested by examples.
 - test/readme.sh follows this page from an empty folder, and checks that each example prints what's shown. It then runs the example of a restart on real files, with records that are refused, with output that can't be written, and with many runs at once from folders that reach one record by different links.
@@ -298,4 +300,4 @@ Loading writes each list out again, and refuses the line unless the two match. T
 - test/misuse.sh checks that the compiler refuses a socket in place of a channel or the reverse, a literal that's out of range, and a caller's write to a board's fields.
 - test/new_function.sh adds functions that would fill a down channel to a copy of the package, and checks that the proofs refuse them.
 
-Beside the proofs, tests/model.tests compares a board, its report and its record with a plain model of the spec, over generated runs of changes. That catches a slip that the code and a claim share.
+Beside the proofs, test/model.tests compares a board, its report and its record with a plain model of the spec, over generated runs of changes. That catches a slip that the code and a claim share.
