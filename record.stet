@@ -173,14 +173,12 @@ fn read_exact(text: [u8]) -> Contents fails UnreadableLine | DamagedRecord {
   suspect = lines.read_set("suspect: ") else fail UnreadableLine { line: 6 }
   to_pull = lines.read_set("to pull: ") else fail UnreadableLine { line: 7 }
   body = text[..text.size - lines.rest.size]
-  check = lines.read_check("check: ") else fail UnreadableLine { line: 8 }
-  if not lines.rest.is_empty() { fail UnreadableLine { line: 9 } }
-  if check != check_of(body).bytes { fail DamagedRecord {} }
 
+  // These steps settle the first seven lines before the check is read, which shortens the search.
+  spec found = Contents { occupied, failed, masked, shorts, suspect, to_pull }
+  prove body == body_text(found)
   prove every saved: Contents {
-    if text == record_text(saved) {
-      Contents { occupied, failed, masked, shorts, suspect, to_pull } == saved
-    }
+    if text == record_text(saved) { found == saved }
   } by {
     prove occupied == saved.occupied
     prove failed == saved.failed
@@ -189,6 +187,10 @@ fn read_exact(text: [u8]) -> Contents fails UnreadableLine | DamagedRecord {
     prove suspect == saved.suspect
     prove to_pull == saved.to_pull
   }
+
+  check = lines.read_check("check: ") else fail UnreadableLine { line: 8 }
+  if not lines.rest.is_empty() { fail UnreadableLine { line: 9 } }
+  if check != check_of(body).bytes { fail DamagedRecord {} }
 
   Contents { occupied, failed, masked, shorts, suspect, to_pull }
 }

@@ -177,10 +177,6 @@ pub fn ShortOrder.sockets(self) -> SocketSet {
 
   var set = SocketSet.empty()
   for channel in 0..channel_count {
-    invariant every socket: Socket {
-      set.has(socket) == (@has(socket) and Int(socket) < 8 * channel)
-    }
-
     // Most channels have no shorts, and one comparison skips all of their sockets.
     (start, end) = Channel(channel).socket_range()
     if @ranks[start..end] == [no_short; sockets_per_channel] { continue }
@@ -230,7 +226,7 @@ proof fn one_list_of_shorts(order: ShortOrder, a: [Socket], b: [Socket]) {
 
   same_start(order, a, b, min(a.size, b.size))
   prove if a.size < b.size { a.has(b[a.size]) }
-  prove if b.size < a.size { b.has(a[b.size]) }
+  prove if b.size < a.size { b.has(a[b.size]) }  // The prover can find this half by itself.
 }
 
 // Two lists of one order agree up to `end`. Where they first differed, each would have the other's
@@ -272,6 +268,7 @@ proof fn same_ranks(a: ShortOrder, b: ShortOrder, shorts: [Socket], highest: Int
       }
     }
 
+    // The prover can find this, but it's the other half of the reason.
     prove every socket: Socket {
       if b.ranks[Int(socket)] == highest { a.ranks[Int(socket)] == highest }
     } by {
